@@ -1,0 +1,106 @@
+// The facts of a depot's closure, and the check that they make sense together.
+import json { Json }
+import time
+
+pub type DepotId = distinct Text
+pub type PositionId = distinct Text
+pub type EmployeeId = distinct Text
+
+pub type Km = Int where it >= 0
+pub type Money = Decimal(2)
+
+// Any currency and period will do, if all positions use the same ones.
+pub type Pay = Money where it >= 0
+
+pub data Depot { km_to: Map<DepotId, Km> = Map() }
+
+// One job for one person. It's a vacancy if no employee holds it.
+pub data Position { depot: DepotId, pay: Pay, requires: List<Text> = [] }
+
+pub data Employee {
+  position: PositionId,
+  service_date: time.Date,  // The earlier date is the more senior.
+  qualifications: List<Text> = [],
+  travel_limit_km: Km? = none,  // With none, any distance will do.
+  is_protected: Bool = false,
+  choices: List<PositionId>,  // Best first. It has no default, since an empty list can cost a job.
+}
+
+pub data Closure {
+  closing_depot: DepotId,
+  depots: Map<DepotId, Depot>,
+  positions: Map<PositionId, Position>,
+  employees: Map<EmployeeId, Employee>,
+}
+
+pub Closure is Json
+
+// Each of these is refused because a guess could cost somebody their job.
+pub type Mistake =
+  | unknown_depot(DepotId)
+  | unknown_position(employee: EmployeeId, position: PositionId)
+  | two_holders(position: PositionId, first: EmployeeId, second: EmployeeId)
+  | unknown_distance(employee: EmployeeId, from: DepotId, to: DepotId)
+
+pub Mistake is Shown {
+  fn text(self) -> Text {
+    match self {
+      :unknown_depot(depot) => "the depot {depot} isn't listed"
+      :unknown_position(employee, position) =>
+        "{employee} names the position {position}, which isn't listed"
+      :two_holders(position, first, second) => "{first} and {second} both hold {position}"
+      :unknown_distance(employee, from, to) =>
+        "{employee} has a travel limit, but there's no distance from {from} to {to}"
+    }
+  }
+}
+
+// A distance that's only given one way is the same on the way back.
+pub fn Closure.km_between(self, from: DepotId, to: DepotId) -> Km? {
+  if from == to { return 0 }
+  @km_one_way(from, to) else @km_one_way(to, from)
+}
+
+fn Closure.km_one_way(self, from: DepotId, to: DepotId) -> Km? {
+  depot = try @depots.get(from)
+  depot.km_to.get(to)
+}
+
+// Fails with the first Mistake that it finds. Otherwise returns who holds each filled position.
+pub fn Closure.check(self) -> Map<PositionId, EmployeeId> {
+  @check_depots()
+
+  var holders = Map<PositionId, EmployeeId>()
+  for id, employee in @employees {
+    @check_employee(id, employee)
+    if holders.get(employee.position) is some(first) {
+      fail Mistake.two_holders(employee.position, first, id)
+    }
+
+    holders[employee.position] = id
+  }
+
+  holders
+}
+
+fn Closure.check_depots(self) {
+  @check_depot(@closing_depot)
+  for _, position in @positions { @check_depot(position.depot) }
+  for _, depot in @depots {
+    for other, _ in depot.km_to { @check_depot(other) }
+  }
+}
+
+fn Closure.check_depot(self, depot: DepotId) {
+  if not @depots.has(depot) { fail Mistake.unknown_depot(depot) }
+}
+
+fn Closure.check_employee(self, id: EmployeeId, employee: Employee) {
+  held = @positions.get(employee.position) else fail Mistake.unknown_position(id, employee.position)
+  for choice in employee.choices {
+    wanted = @positions.get(choice) else fail Mistake.unknown_position(id, choice)
+    if employee.travel_limit_km is not none and @km_between(held.depot, wanted.depot) is none {
+      fail Mistake.unknown_distance(id, held.depot, wanted.depot)
+    }
+  }
+}

@@ -1,0 +1,48 @@
+import ./samples { closure_of, job, three_depots, worker }
+
+test "a distance counts both ways, unless the way back has its own" {
+  var sample = three_depots()
+  expect sample.km_between("south", "north") == 30 and sample.km_between("north", "south") == 30
+  expect sample.km_between("east", "east") == 0
+
+  sample.depots["north"].km_to["south"] = 35
+  expect sample.km_between("south", "north") == 30 and sample.km_between("north", "south") == 35
+}
+
+test "a sound closure gives its holders" {
+  holders = closure_of(["s1", "n1"], [("ann", worker("s1", 2001, ["n1"]))]).check()
+  expect holders.size == 1 and holders["s1"] == "ann"
+}
+
+test "a depot has to be listed, wherever it's named" {
+  var sample = three_depots()
+  match each(0..3) {
+    0 => sample.closing_depot = "South"
+    1 => sample.positions["s1"] = job("South")
+    else => sample.depots["east"].km_to["South"] = 80
+  }
+
+  expect sample.check() fails Mistake.unknown_depot("South")
+}
+
+test "a position has to be listed, whether it's held or chosen" {
+  ann = each(worker("n9", 2001), worker("s1", 2001, ["n1", "n9"]))
+  expect closure_of(["s1", "n1"], [("ann", ann)]).check() fails Mistake.unknown_position(
+    "ann",
+    "n9",
+  )
+}
+
+test "a position can't start with two holders" {
+  sample = closure_of(["s1"], [("ann", worker("s1", 2001)), ("bob", worker("s1", 2002))])
+  expect sample.check() fails Mistake.two_holders("s1", "ann", "bob")
+}
+
+test "a distance is needed only by someone with a travel limit" {
+  var sample = closure_of(["s1", "n1"], [("ann", worker("s1", 2001, ["n1"]))])
+  sample.depots["south"] = Depot {}
+  expect sample.check().size == 1
+
+  sample.employees["ann"].travel_limit_km = 50
+  expect sample.check() fails Mistake.unknown_distance("ann", "south", "north")
+}

@@ -1,0 +1,53 @@
+// The command: reads a closure as JSON, and checks it.
+import cli
+import io
+import json
+import system
+import ./closure { Closure }
+
+// Settles employees' claims to the remaining jobs when a depot closes.
+data Options {
+  file: cli.FileOrDash?,  // the closure, as JSON (standard input if left out)
+}
+
+Options is cli.Cli { file as "FILE" }
+
+type Failure = bad_input(Text) | read_failed(Text) | write_failed(Text)
+
+fn read_closure(file: cli.FileOrDash?) -> Closure {
+  input = io.reader_or_stdin(file?.path()).read_all() catch e { fail Failure.read_failed("{e}") }
+
+  // Strict, so that a misspelled "is_protected" or a repeated id can't pass unnoticed.
+  json.decode_strict<Closure>(input) catch e {
+    // The error's own text hides ids, which the user needs to find the mistake.
+    fail Failure.bad_input(if e.path.is_empty() { "{e.reason}" } else { "{e.path}: {e.reason}" })
+  }
+}
+
+fn run(options: Options) {
+  holders = read_closure(options.file).check() catch closure.Mistake(mistake) {
+    fail Failure.bad_input("{mistake}")
+  }
+
+  io.with_stdout(add => add("Positions filled: {holders.size}\n")) catch e {
+    fail Failure.write_failed("the output is incomplete: {e.text()}")
+  }
+}
+
+// Prints the message on standard error, with any control characters escaped, and returns the code.
+fn report_error(exit_code: u8, message: Str) -> u8 {
+  io.report(exit_code, "depot-jobs: {system.unquoted_line(message)}")
+}
+
+fn main() -> u8 {
+  options = cli.read<Options>("depot-jobs") catch e { return cli.report(e) }
+  run(options) catch failure {
+    return match failure {
+      :bad_input(message) => report_error(1, message)
+      :read_failed(message) => report_error(2, message)
+      :write_failed(message) => report_error(3, message)
+    }
+  }
+
+  0
+}

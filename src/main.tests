@@ -1,0 +1,77 @@
+// These tests run the real main on a simulated machine.
+import server/scenarios { CommandResult, run_command, start_command }
+
+const example: Str = embed "../examples/south.json"
+
+fn with_tool(scene: fn()) {
+  scenarios.run(main, autostart: false, files: [("south.json", example)], scene)
+}
+
+test "it reads a file or standard input" with scenarios {
+  with_tool(() => {
+    for arguments in ["south.json", "-", ""] {
+      expect run_command(arguments, input: example)
+        == CommandResult { stdout: "Positions filled: 6\n" }
+    }
+  })
+}
+
+// Expects the example to be refused, once one piece of it is replaced.
+fn expect_refusal(piece: Str, replacement: Str, message: Str) {
+  expect run_command("", input: example.replace(piece, replacement))
+    == CommandResult { exit_code: 1, stderr: "depot-jobs: {message}\n" }
+}
+
+test "a mistake in the input is named" with scenarios {
+  with_tool(() => {
+    expect_refusal(
+      `"closing_depot": "south"`,
+      `"closing_depot": "west"`,
+      "the depot west isn't listed",
+    )
+    expect_refusal(
+      `["east-loader"]`,
+      `["east-loder"]`,
+      "eva names the position east-loder, which isn't listed",
+    )
+    expect_refusal(
+      `"position": "south-picker"`,
+      `"position": "south-lead"`,
+      "ann and fay both hold south-lead",
+    )
+    expect_refusal(
+      `, "east": 80`,
+      "",
+      "ann has a travel limit, but there's no distance from south to east",
+    )
+    expect_refusal(
+      `"is_protected"`,
+      `"is_protectd"`,
+      "employees.dev.is_protectd: line 33: is_protectd isn't allowed here. Did you mean is_protected?",
+    )
+    expect_refusal(`"fay"`, `"ann"`, "employees.ann: appears twice")
+    expect_refusal(
+      `"2023-05-15"`,
+      `"2023-02-30"`,
+      "employees.fay.service_date: must be a date, such as 2026-01-02",
+    )
+    expect_refusal(`655.50`, `-1`, "positions.north-driver.pay: must be at least 0")
+    expect_refusal(`, "choices": []`, "", "employees.dev.choices: is needed")
+  })
+}
+
+test "a missing file, and help" with scenarios {
+  with_tool(() => {
+    expect run_command("x")
+      == CommandResult { exit_code: 2, stderr: "depot-jobs: \"x\": no such file or folder\n" }
+    expect run_command("--help").stdout.contains("usage")
+  })
+}
+
+test "a reader that goes away ends the tool with 141" with scenarios {
+  with_tool(() => {
+    process = start_command("south.json")
+    process.close_output()
+    expect process.wait_for_exit(1m) == 141
+  })
+}

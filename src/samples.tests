@@ -1,0 +1,43 @@
+// Short ways to write a closure in a test.
+import time
+import ./closure { Closure, Depot, DepotId, Employee, EmployeeId, Pay, Position, PositionId }
+
+// South closes. North is 30 km from it, East is 80 km, and those two are 60 km apart.
+pub fn three_depots() -> Closure {
+  var depots = Map<DepotId, Depot>()
+  depots["south"] = Depot { km_to: Map.of_pairs([(DepotId("north"), 30), (DepotId("east"), 80)]) }
+  depots["north"] = Depot { km_to: Map.of_pairs([(DepotId("east"), 60)]) }
+  depots["east"] = Depot {}
+  Closure { closing_depot: "south", depots, positions: Map(), employees: Map() }
+}
+
+pub fn job(depot: Str, pay: Pay = 100, requires: [Str] = []) -> Position {
+  Position { depot: DepotId(depot), pay, requires: requires.map(name => Text(name)) }
+}
+
+pub fn worker(position: Str, since: Int, choices: [Str] = []) -> Employee {
+  Employee {
+    position: PositionId(position),
+    service_date: time.Date.of(since, 1, 1) else panic("a test gives a real year"),
+    choices: choices.map(choice => PositionId(choice)),
+  }
+}
+
+// Each position is at the depot that its name begins with: s1 at South, n1 at North, e1 at East.
+pub fn closure_of(positions: [Str], employees: [(Str, Employee)]) -> Closure {
+  var sample = three_depots()
+  for id in positions {
+    depot = if id.starts_with("s") {
+      "south"
+    } else if id.starts_with("n") {
+      "north"
+    } else {
+      "east"
+    }
+
+    sample.positions[PositionId(id)] = job(depot)
+  }
+
+  for (id, employee) in employees { sample.employees[EmployeeId(id)] = employee }
+  sample
+}

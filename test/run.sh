@@ -1,0 +1,7 @@
+#!/bin/sh
+# Runs the built program, $PROGRAM, on the example.
+set -eu
+
+examples=$(dirname "$0")/../examples
+"$PROGRAM" "$examples/south.json" > out
+grep -qx 'Positions filled: 6' out
