@@ -1,0 +1,66 @@
+import ./samples { closure_of, worker }
+
+// Ann, who started in 2005, loses s1. Old is senior to her, Tie started with her, and Kid and Pup
+// are junior. n5, n6 and e1 are vacant.
+fn anns_turn(choices: [Str]) -> Closure {
+  closure_of(
+    ["s1", "s2", "n1", "n2", "n3", "n4", "n5", "n6", "e1"],
+    [
+      ("ann", worker("s1", 2005, choices)),
+      ("old", worker("n1", 2000)),
+      ("tie", worker("n2", 2005)),
+      ("kid", worker("n3", 2010)),
+      ("pup", worker("n4", 2020)),
+    ],
+  )
+}
+
+fn anns_job(sample: Closure) -> PositionId? {
+  choose(sample, sample.check(), sample.employees["ann"])
+}
+
+fn anns_obstacle(sample: Closure, choice: PositionId) -> Obstacle? {
+  obstacle(sample, sample.check(), sample.employees["ann"], choice)
+}
+
+test "the best vacancy comes before a junior's job that's ranked higher" {
+  expect anns_job(anns_turn(["n3", "n6", "n5"])) == "n6"
+}
+
+test "without a vacancy, the ranking decides who is displaced, and not who is most junior" {
+  expect anns_job(anns_turn(["n1", "n3", "n4"])) == "n3"
+}
+
+test "a vacancy that wasn't chosen isn't given" { expect anns_job(anns_turn([])) is none }
+
+test "a senior, an equal and a protected holder all keep their jobs" {
+  var sample = anns_turn(["n1", "n2", "n3"])
+  sample.employees["kid"].is_protected = true
+  expect anns_job(sample) is none
+  expect anns_obstacle(sample, "n1") == :holder_not_junior("old")
+  expect anns_obstacle(sample, "n2") == :holder_not_junior("tie")
+  expect anns_obstacle(sample, "n3") == :holder_protected("kid")
+}
+
+test "a vacancy at the closing depot is no job" {
+  expect anns_obstacle(anns_turn(["s2"]), "s2") == :depot_closing
+}
+
+test "every qualification is needed" {
+  var sample = anns_turn(["n5"])
+  sample.positions["n5"].requires = ["van", "forklift"]
+  sample.employees["ann"].qualifications = ["van"]
+  expect anns_obstacle(sample, "n5") == :lacks_qualification("forklift")
+
+  sample.employees["ann"].qualifications.push("forklift")
+  expect anns_job(sample) == "n5"
+}
+
+test "a job exactly at the travel limit is within it" {
+  var sample = anns_turn(["e1", "n3"])
+  sample.employees["ann"].travel_limit_km = 80
+  expect anns_job(sample) == "e1"
+
+  sample.employees["ann"].travel_limit_km = 79
+  expect anns_obstacle(sample, "e1") == :too_far(80) and anns_job(sample) == "n3"
+}
