@@ -1,0 +1,126 @@
+// Compares the library with a slow model of the spec, which shares none of its code.
+import random
+import ./closure { Closure, Employee, EmployeeId, PositionId }
+import ./samples { job, three_depots, worker }
+import ./settlement { settle }
+
+// A small, crowded closure, with few enough values that ties and clashes are common.
+fn random_closure(seed: u64) -> Closure {
+  var rng = random.new(seed), sample = three_depots()
+  depots = ["south", "north", "east"]
+  skills: List<List<Text>> = [[], [], ["van"], ["forklift"], ["van", "forklift"]]
+  size = 1 + rng.below(14)
+  for n in 0..size {
+    var position = job(depots[rng.below(3)], closure.Money.units(rng.below(4) * 2550))
+    position.requires = skills[rng.below(4)]
+    sample.positions[PositionId("p{n}")] = position
+    if rng.below(6) == 0 { continue }
+
+    var employee = worker("p{n}", 2000 + rng.below(8))
+    employee.qualifications = skills[1 + rng.below(4)]
+    employee.is_protected = rng.below(6) == 0
+    if rng.below(3) == 0 { employee.travel_limit_km = [0, 30, 60, 79][rng.below(4)] }
+    for _ in 0..rng.below(10) { employee.choices.push(PositionId("p{rng.below(size)}")) }
+    sample.employees[EmployeeId("e{rng.below(10)}-{n}")] = employee
+  }
+
+  sample
+}
+
+table model_km(from: Str, to: Str) -> Int {
+  "south" | "north" => 30
+  "north" | "south" => 30
+  "south" | "east"  => 80
+  "east"  | "south" => 80
+  "north" | "east"  => 60
+  "east"  | "north" => 60
+  _       | _       => 0
+}
+
+fn model_accepts(sample: Closure, employee: Employee, wanted: PositionId) -> Bool {
+  position = sample.positions[wanted]
+  km = model_km(Str(sample.positions[employee.position].depot), Str(position.depot))
+  position.depot != "south"
+    and Set.of(employee.qualifications).has_all(Set.of(position.requires))
+    and km <= (employee.travel_limit_km else 1000)
+}
+
+data Model {
+  jobs: Map<EmployeeId, PositionId> = Map(),
+  displaced_by: Map<EmployeeId, EmployeeId> = Map(),
+}
+
+fn Model.holder(self, position: PositionId) -> EmployeeId? {
+  @jobs.keys().first_where(id => @jobs[id] == position)
+}
+
+// Keeps a list of the people who have lost their jobs, and serves its most senior until it's empty.
+fn model(sample: Closure) -> Model {
+  var state = Model {}, waiting = List<EmployeeId>()
+  for id, employee in sample.employees {
+    if sample.positions[employee.position].depot == "south" {
+      waiting.push(id)
+    } else {
+      state.jobs[id] = employee.position
+    }
+  }
+
+  while waiting.find_min_by(id => (sample.employees[id].service_date.year, Str(id))) is some(at) {
+    id = waiting.remove(at)
+    employee = sample.employees[id]
+    options = employee.choices.filter(wanted => model_accepts(sample, employee, wanted))
+    if options.first_where(wanted => state.holder(wanted) is none) is some(vacancy) {
+      state.jobs[id] = vacancy
+      continue
+    }
+
+    for wanted in options {
+      other = state.holder(wanted) else panic("there's no vacancy")
+      holder = sample.employees[other]
+      if holder.service_date.year > employee.service_date.year and not holder.is_protected {
+        state.jobs.swap_remove(other)
+        state.jobs[id] = wanted
+        state.displaced_by[other] = id
+        waiting.push(other)
+        break
+      }
+    }
+  }
+
+  state
+}
+
+fn expect_same_as_model(sample: Closure) {
+  expected = model(sample)
+  settled = settle(sample)
+  expect settled.outcomes.keys().sorted() == sample.employees.keys().sorted()
+  for id, outcome in settled.outcomes {
+    from = sample.employees[id].position
+    displaced_by: EmployeeId? = expected.displaced_by.get(id)
+    displaces: EmployeeId? =
+      expected.displaced_by.keys().first_where(other => expected.displaced_by[other] == id)
+    expect outcome.job() == expected.jobs.get(id)
+    match outcome {
+      :stays(stay) => expect stay.position == from and displaced_by is none and displaces is none
+      :moves(move) => {
+        expect move.from == from and move.to != from
+        expect move.displaced_by == displaced_by and move.displaces == displaces
+      }
+      :no_job(no_job) => expect no_job.from == from and no_job.displaced_by == displaced_by
+    }
+  }
+}
+
+test "it agrees with the model" (seed: u64) { expect_same_as_model(random_closure(seed)) }
+
+test "it agrees with the model on fixed closures, many of which have long chains" {
+  var long_chains = 0
+  for seed in 0..3000 {
+    sample = random_closure(u64(seed))
+    expect_same_as_model(sample)
+    displaced_by = model(sample).displaced_by
+    long_chains += displaced_by.count((_, displacer) => displaced_by.has(displacer))
+  }
+
+  expect long_chains > 100
+}

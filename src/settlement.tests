@@ -1,0 +1,66 @@
+import ./samples { closure_of, worker }
+
+// Returns who holds what afterwards, as in "ann:n1 bob:-".
+fn jobs(sample: Closure) -> Text {
+  settle(sample).outcomes.map((id, outcome) => "{id}:{outcome.job() else "-"}").join(" ")
+}
+
+test "a closure with no employees settles nothing" { expect jobs(closure_of(["s1"], [])) == "" }
+
+test "a displacement is followed until it reaches a vacancy" {
+  sample = closure_of(
+    ["s1", "n1", "n2", "n3"],
+    [
+      ("cho", worker("n2", 2003, ["n3"])),
+      ("bob", worker("n1", 2002, ["n1", "n2"])),
+      ("ann", worker("s1", 2001, ["n1"])),
+    ],
+  )
+  expect jobs(sample) == "ann:n1 bob:n2 cho:n3"
+}
+
+test "the last in a chain may have no option left" {
+  sample = closure_of(
+    ["s1", "n1"],
+    [("ann", worker("s1", 2001, ["n1"])), ("bob", worker("n1", 2002, ["s1", "n1"]))],
+  )
+  expect settle(sample).outcomes["bob"] == :no_job(NoJob { from: "n1", displaced_by: "ann" })
+}
+
+test "someone who keeps their job doesn't move to one that they prefer" {
+  expect jobs(closure_of(["n1", "n2"], [("ann", worker("n1", 2001, ["n2"]))])) == "ann:n1"
+}
+
+test "a displaced senior gets a vacancy before a junior from the closing depot" {
+  sample = closure_of(
+    ["s1", "s2", "n1", "n2"],
+    [
+      ("kid", worker("s2", 2020, ["n2"])),
+      ("ann", worker("s1", 2001, ["n1"])),
+      ("bob", worker("n1", 2002, ["n2"])),
+    ],
+  )
+  expect jobs(sample) == "ann:n1 bob:n2 kid:-"
+}
+
+test "between equals, the first id chooses first, however they're listed" {
+  ann = ("ann", worker("s1", 2001, ["n1"]))
+  bob = ("bob", worker("s2", 2001, ["n1"]))
+  expect jobs(closure_of(["s1", "s2", "n1"], each([ann, bob], [bob, ann]))) == "ann:n1 bob:-"
+}
+
+test "protection at the closing depot doesn't beat seniority" {
+  sample = closure_of(
+    ["s1", "n1"],
+    [
+      ("kid", closure.Employee { ..worker("s1", 2020, ["n1"]), is_protected: true }),
+      ("ann", worker("n1", 2001)),
+    ],
+  )
+  expect jobs(sample) == "ann:n1 kid:-"
+}
+
+test "the earliest and latest dates are ordered like any others" {
+  sample = closure_of(["s1", "n1"], [("ann", worker("n1", 9999)), ("bob", worker("s1", 1, ["n1"]))])
+  expect jobs(sample) == "bob:n1 ann:-"
+}
