@@ -105,6 +105,8 @@ fn expect_same_as_model(sample: Closure) {
       :moves(move) => {
         expect move.from == from and move.to != from
         expect move.displaced_by == displaced_by and move.displaces == displaces
+        expect move.pay == sample.positions[move.to].pay
+        expect move.pay + move.protected_pay == max(move.pay, sample.positions[from].pay)
       }
       :no_job(no_job) => expect no_job.from == from and no_job.displaced_by == displaced_by
     }

@@ -1,6 +1,6 @@
 // Settles everyone's claim. This is the library's entry point.
 import ./choice { Holders }
-import ./closure { Closure, EmployeeId, PositionId }
+import ./closure { Closure, EmployeeId, Pay, PositionId }
 
 pub type Outcome = stays(Stay) | moves(Move) | no_job(NoJob)
 
@@ -11,6 +11,8 @@ pub data Move {
   to: PositionId,
   displaced_by: EmployeeId?,  // This is none if their own depot closed.
   displaces: EmployeeId?,     // This is none if they took a vacancy.
+  pay: Pay,                   // This is what the new position pays.
+  protected_pay: Pay,         // This is paid on top, so that they earn no less than before.
 }
 
 pub data NoJob { from: PositionId, displaced_by: EmployeeId? }
@@ -56,5 +58,11 @@ fn take_turn(closure: Closure, holders: Holders, id: EmployeeId) -> Outcome {
   }
 
   to = choice.choose(closure, holders, employee) else return :no_job(NoJob { from, displaced_by })
-  :moves(Move { from, to, displaced_by, displaces: holders.get(to) })
+  pay = closure.positions[to].pay
+  protected_pay = pay_shortfall(closure.positions[from].pay, pay)
+  :moves(Move { from, to, displaced_by, displaces: holders.get(to), pay, protected_pay })
+}
+
+fn pay_shortfall(old_pay: Pay, new_pay: Pay) -> Pay {
+  if new_pay < old_pay { old_pay - new_pay } else { 0 }
 }

@@ -64,3 +64,19 @@ test "the earliest and latest dates are ordered like any others" {
   sample = closure_of(["s1", "n1"], [("ann", worker("n1", 9999)), ("bob", worker("s1", 1, ["n1"]))])
   expect jobs(sample) == "bob:n1 ann:-"
 }
+
+fn protected_pay_for(old_pay: Pay, new_pay: Pay) -> Pay {
+  var sample = closure_of(["s1", "n1"], [("ann", worker("s1", 2001, ["n1"]))])
+  sample.positions["s1"].pay = old_pay
+  sample.positions["n1"].pay = new_pay
+  :moves(move) = settle(sample).outcomes["ann"] else panic("n1 is vacant")
+  move.protected_pay
+}
+
+test "protected pay makes up a cut, and never takes a raise back" {
+  expect protected_pay_for(720, 655.50) == 64.50
+  expect protected_pay_for(720, 720) == 0 and protected_pay_for(640, 660) == 0
+
+  largest = closure.Money.units(Int.max_value())
+  expect protected_pay_for(largest, 0) == largest
+}
