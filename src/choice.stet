@@ -11,12 +11,33 @@ pub type Obstacle =
   | too_far(Km)
   | holder_protected(EmployeeId)
   | holder_not_junior(EmployeeId)
+  | vacancy_first(EmployeeId)  // They could displace this holder, but a vacancy suits them.
+
+pub data PassedOver { position: PositionId, reason: Obstacle }
 
 // Returns the best suitable vacancy, or else the best job that they may take from its holder.
 pub fn choose(closure: Closure, holders: Holders, employee: Employee) -> PositionId? {
   available =
     employee.choices.filter(choice => obstacle(closure, holders, employee, choice) is none)
   available.first_where(choice => not holders.has(choice)) else available.first()
+}
+
+// Explains each choice that's ranked above the one that `choose` gave, or all of them if it gave
+// none.
+pub fn passed_over(
+  closure: Closure,
+  holders: Holders,
+  employee: Employee,
+  chosen: PositionId?,
+) -> List<PassedOver> {
+  var passed = List<PassedOver>()
+  for position in employee.choices {
+    if position == chosen { break }
+    reason = obstacle(closure, holders, employee, position) else :vacancy_first(holders[position])
+    passed.push(PassedOver { position, reason })
+  }
+
+  passed
 }
 
 fn obstacle(

@@ -64,3 +64,22 @@ test "a job exactly at the travel limit is within it" {
   sample.employees["ann"].travel_limit_km = 79
   expect anns_obstacle(sample, "e1") == :too_far(80) and anns_job(sample) == "n3"
 }
+
+fn anns_reasons(sample: Closure) -> List<PassedOver> {
+  passed_over(sample, sample.check(), sample.employees["ann"], anns_job(sample))
+}
+
+test "each choice above the one given has a reason, and none below it" {
+  expect anns_reasons(anns_turn(["n1", "n3", "n5", "n2"])) == [
+    PassedOver { position: "n1", reason: :holder_not_junior("old") },
+    PassedOver { position: "n3", reason: :vacancy_first("kid") },
+  ]
+  expect anns_reasons(anns_turn(["n5", "n1"])).is_empty()
+}
+
+test "someone without a job has a reason for every choice" {
+  expect anns_reasons(anns_turn(["s2", "n2"])) == [
+    PassedOver { position: "s2", reason: :depot_closing },
+    PassedOver { position: "n2", reason: :holder_not_junior("tie") },
+  ]
+}

@@ -90,6 +90,11 @@ fn model(sample: Closure) -> Model {
   state
 }
 
+fn Model.chain_behind(self, id: EmployeeId) -> List<EmployeeId> {
+  displacer = @displaced_by.get(id) else return [id]
+  @chain_behind(displacer) + [id]
+}
+
 fn expect_same_as_model(sample: Closure) {
   expected = model(sample)
   settled = settle(sample)
@@ -100,6 +105,9 @@ fn expect_same_as_model(sample: Closure) {
     displaces: EmployeeId? =
       expected.displaced_by.keys().first_where(other => expected.displaced_by[other] == id)
     expect outcome.job() == expected.jobs.get(id)
+    expect settled.chain_behind(id) == expected.chain_behind(id)
+    has_lost_job = expected.jobs.get(id) != from
+    expect settled.chains().count(chain => chain.has(id)) == if has_lost_job { 1 } else { 0 }
     match outcome {
       :stays(stay) => expect stay.position == from and displaced_by is none and displaces is none
       :moves(move) => {
@@ -111,6 +119,8 @@ fn expect_same_as_model(sample: Closure) {
       :no_job(no_job) => expect no_job.from == from and no_job.displaced_by == displaced_by
     }
   }
+
+  for chain in settled.chains() { expect chain == expected.chain_behind(chain[chain.size - 1]) }
 }
 
 test "it agrees with the model" (seed: u64) { expect_same_as_model(random_closure(seed)) }

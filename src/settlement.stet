@@ -1,5 +1,5 @@
 // Settles everyone's claim. This is the library's entry point.
-import ./choice { Holders }
+import ./choice { Holders, PassedOver }
 import ./closure { Closure, EmployeeId, Pay, PositionId }
 
 pub type Outcome = stays(Stay) | moves(Move) | no_job(NoJob)
@@ -13,9 +13,10 @@ pub data Move {
   displaces: EmployeeId?,     // This is none if they took a vacancy.
   pay: Pay,                   // This is what the new position pays.
   protected_pay: Pay,         // This is paid on top, so that they earn no less than before.
+  passed_over: List<PassedOver>,
 }
 
-pub data NoJob { from: PositionId, displaced_by: EmployeeId? }
+pub data NoJob { from: PositionId, displaced_by: EmployeeId?, passed_over: List<PassedOver> }
 
 // The outcomes are in order of seniority.
 pub type Settlement { pub readonly outcomes: Map<EmployeeId, Outcome> }
@@ -27,6 +28,47 @@ pub fn Outcome.job(self) -> PositionId? {
     :moves(move) => move.to
     :no_job(_) => none
   }
+}
+
+pub fn Outcome.displaced_by(self) -> EmployeeId? {
+  match self {
+    :stays(_) => none
+    :moves(move) => move.displaced_by
+    :no_job(no_job) => no_job.displaced_by
+  }
+}
+
+pub fn Outcome.displaces(self) -> EmployeeId? {
+  if self is :moves(move) { move.displaces } else { none }
+}
+
+// Returns a chain for each person at the closing depot, in order of seniority. It begins with them,
+// and each person in it displaced the next. Everyone who lost their job is in exactly one.
+pub fn Settlement.chains(self) -> List<List<EmployeeId>> {
+  var chains = List<List<EmployeeId>>()
+  for id, outcome in @outcomes {
+    if outcome is :stays(_) or outcome.displaced_by() is not none { continue }
+    chains.push(@follow(id, link => link.displaces()))
+  }
+
+  chains
+}
+
+// Returns the start of a chain, as far as this employee. For one who stays, that's only themselves.
+// Returns none if there's no such employee.
+pub fn Settlement.chain_behind(self, id: EmployeeId) -> List<EmployeeId>? {
+  if not @outcomes.has(id) { return none }
+  @follow(id, link => link.displaced_by()).reversed()
+}
+
+fn Settlement.follow(
+  self,
+  first: EmployeeId,
+  next: fn(Outcome) -> EmployeeId?,
+) -> List<EmployeeId> {
+  var chain: List<EmployeeId> = [first]
+  while next(@outcomes[chain[chain.size - 1]]) is some(id) { chain.push(id) }
+  chain
 }
 
 // Fails with a closure.Mistake if the facts don't make sense together.
@@ -57,10 +99,20 @@ fn take_turn(closure: Closure, holders: Holders, id: EmployeeId) -> Outcome {
     return :stays(Stay { position: from })
   }
 
-  to = choice.choose(closure, holders, employee) else return :no_job(NoJob { from, displaced_by })
+  chosen = choice.choose(closure, holders, employee)
+  passed_over = choice.passed_over(closure, holders, employee, chosen)
+  to = chosen else return :no_job(NoJob { from, displaced_by, passed_over })
   pay = closure.positions[to].pay
   protected_pay = pay_shortfall(closure.positions[from].pay, pay)
-  :moves(Move { from, to, displaced_by, displaces: holders.get(to), pay, protected_pay })
+  :moves(Move {
+    from,
+    to,
+    displaced_by,
+    displaces: holders.get(to),
+    pay,
+    protected_pay,
+    passed_over,
+  })
 }
 
 fn pay_shortfall(old_pay: Pay, new_pay: Pay) -> Pay {

@@ -24,7 +24,12 @@ test "the last in a chain may have no option left" {
     ["s1", "n1"],
     [("ann", worker("s1", 2001, ["n1"])), ("bob", worker("n1", 2002, ["s1", "n1"]))],
   )
-  expect settle(sample).outcomes["bob"] == :no_job(NoJob { from: "n1", displaced_by: "ann" })
+  passed_over = [
+    PassedOver { position: "s1", reason: :depot_closing },
+    PassedOver { position: "n1", reason: :holder_not_junior("ann") },
+  ]
+  expect settle(sample).outcomes["bob"]
+    == :no_job(NoJob { from: "n1", displaced_by: "ann", passed_over })
 }
 
 test "someone who keeps their job doesn't move to one that they prefer" {
@@ -79,4 +84,24 @@ test "protected pay makes up a cut, and never takes a raise back" {
 
   largest = closure.Money.units(Int.max_value())
   expect protected_pay_for(largest, 0) == largest
+}
+
+test "chains that take turns with each other are kept apart" {
+  settled = settle(
+    closure_of(
+      ["s1", "s2", "n1", "n2", "n3", "n4"],
+      [
+        ("ann", worker("s1", 2001, ["n1"])),
+        ("bob", worker("s2", 2002, ["n2"])),
+        ("cho", worker("n1", 2003, ["n2", "n3"])),
+        ("dev", worker("n2", 2004)),
+        ("eva", worker("n3", 2005)),
+        ("fay", worker("n4", 2006)),
+      ],
+    )
+  )
+  expect "{settled.chains()}" == `[["ann", "cho", "eva"], ["bob", "dev"]]`
+  expect settled.chain_behind("cho") == [EmployeeId("ann"), EmployeeId("cho")]
+  expect settled.chain_behind("fay") == [EmployeeId("fay")]
+  expect settled.chain_behind("nobody") is none
 }
