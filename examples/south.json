@@ -26,7 +26,7 @@
     },
     "cho": {
       "position": "south-driver", "service_date": "2014-09-22", "qualifications": ["van"],
-      "choices": ["north-picker", "north-lead", "east-driver"]
+      "choices": ["north-lead", "north-picker", "east-driver"]
     },
     "dev": {
       "position": "north-lead", "service_date": "2016-01-04", "qualifications": ["van"],

@@ -1,16 +1,19 @@
-// The command: reads a closure as JSON, and checks it.
+// The command: reads a closure as JSON, settles it and prints the result.
 import cli
 import io
 import json
 import system
-import ./closure { Closure }
+import ./closure { Closure, EmployeeId }
+import ./report
+import ./settlement { Settlement }
 
 // Settles employees' claims to the remaining jobs when a depot closes.
 data Options {
   file: cli.FileOrDash?,  // the closure, as JSON (standard input if left out)
+  explain: Text?,         // print only the chain behind this employee's outcome
 }
 
-Options is cli.Cli { file as "FILE" }
+Options is cli.Cli { file as "FILE", explain as "--explain EMPLOYEE" }
 
 type Failure = bad_input(Text) | read_failed(Text) | write_failed(Text)
 
@@ -24,12 +27,19 @@ fn read_closure(file: cli.FileOrDash?) -> Closure {
   }
 }
 
+fn render(settled: Settlement, options: Options) -> Text {
+  id = options.explain else return report.text(settled)
+  report.explain(settled, EmployeeId(id))
+    else fail Failure.bad_input("the employee {id} isn't listed")
+}
+
 fn run(options: Options) {
-  holders = read_closure(options.file).check() catch closure.Mistake(mistake) {
+  settled = settlement.settle(read_closure(options.file)) catch closure.Mistake(mistake) {
     fail Failure.bad_input("{mistake}")
   }
 
-  io.with_stdout(add => add("Positions filled: {holders.size}\n")) catch e {
+  output = render(settled, options)
+  io.with_stdout(add => add(output)) catch e {
     fail Failure.write_failed("the output is incomplete: {e.text()}")
   }
 }

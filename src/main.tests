@@ -2,6 +2,7 @@
 import server/scenarios { CommandResult, run_command, start_command }
 
 const example: Str = embed "../examples/south.json"
+const example_report: Str = embed "../examples/south.txt"
 
 fn with_tool(scene: fn()) {
   scenarios.run(main, autostart: false, files: [("south.json", example)], scene)
@@ -10,9 +11,19 @@ fn with_tool(scene: fn()) {
 test "it reads a file or standard input" with scenarios {
   with_tool(() => {
     for arguments in ["south.json", "-", ""] {
-      expect run_command(arguments, input: example)
-        == CommandResult { stdout: "Positions filled: 6\n" }
+      expect run_command(arguments, input: example) == CommandResult { stdout: example_report }
     }
+  })
+}
+
+test "it explains one employee's outcome" with scenarios {
+  with_tool(() => {
+    ann_and_bob = example_report.lines()[3..10].join("\n") + "\n"
+    expect run_command("south.json --explain bob") == CommandResult { stdout: ann_and_bob }
+    expect run_command("south.json --explain dev")
+      == CommandResult { stdout: "  dev keeps north-lead.\n" }
+    expect run_command("south.json --explain zed")
+      == CommandResult { exit_code: 1, stderr: "depot-jobs: the employee zed isn't listed\n" }
   })
 }
 

@@ -4,4 +4,4 @@ set -eu
 
 examples=$(dirname "$0")/../examples
 "$PROGRAM" "$examples/south.json" > out
-grep -qx 'Positions filled: 6' out
+diff "$examples/south.txt" out
