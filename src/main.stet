@@ -11,7 +11,8 @@ import ./settlement { Settlement }
 data Options {
   file: cli.FileOrDash?,  // the closure, as JSON (standard input if left out)
   explain: Text?,         // print only the chain behind this employee's outcome
-}
+  json: Bool,             // print the whole settlement as JSON
+} where not (json and explain is not none), "--json and --explain can't be used together"
 
 Options is cli.Cli { file as "FILE", explain as "--explain EMPLOYEE" }
 
@@ -28,6 +29,7 @@ fn read_closure(file: cli.FileOrDash?) -> Closure {
 }
 
 fn render(settled: Settlement, options: Options) -> Text {
+  if options.json { return report.as_json(settled) }
   id = options.explain else return report.text(settled)
   report.explain(settled, EmployeeId(id))
     else fail Failure.bad_input("the employee {id} isn't listed")

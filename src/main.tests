@@ -27,6 +27,15 @@ test "it explains one employee's outcome" with scenarios {
   })
 }
 
+test "--json prints the whole settlement" with scenarios {
+  with_tool(() => {
+    printed = json.parse(run_command("south.json --json").stdout)
+    expect printed.at("chains").decode<List<List<Text>>>()
+      == [["ann", "bob", "eva"], ["cho"], ["fay"]]
+    expect run_command("south.json --json --explain bob").exit_code == 2
+  })
+}
+
 // Expects the example to be refused, once one piece of it is replaced.
 fn expect_refusal(piece: Str, replacement: Str, message: Str) {
   expect run_command("", input: example.replace(piece, replacement))

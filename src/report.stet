@@ -1,4 +1,5 @@
 // Writes a settlement out.
+import json { Json }
 import printf
 import ./choice { Obstacle, PassedOver }
 import ./closure { EmployeeId, PositionId }
@@ -19,6 +20,14 @@ pub fn text(settled: Settlement) -> Text {
   if not staying.is_empty() { output.add("\nStaying\n") }
   for id, outcome in staying { add_outcome(edit output, id, outcome) }
   output
+}
+
+data JsonReport is Json { outcomes: Map<EmployeeId, Outcome>, chains: List<List<EmployeeId>> }
+
+// Returns a report for other programs.
+pub fn as_json(settled: Settlement) -> Text {
+  json.pretty(json.encode(JsonReport { outcomes: settled.outcomes, chains: settled.chains() }))
+    + "\n"
 }
 
 // Returns the chain behind one employee's outcome, or none if there's no such employee.

@@ -22,3 +22,24 @@ test "it says when a vacancy came before a higher choice" {
   expect text(settled)
     .contains("Can't have n1: bob holds it, and a suitable vacancy comes first.\n")
 }
+
+test "the JSON has each kind of outcome, and the chains" {
+  var sample = closure_of(
+    ["s1", "n1", "n2"],
+    [
+      ("ann", worker("s1", 2001, ["n1"])),
+      ("bob", worker("n1", 2003, ["s1", "n2"])),
+      ("cho", worker("n2", 2002)),
+    ],
+  )
+  sample.positions["n1"].pay = 90.25
+  expected = `{"outcomes":{`
+    + `"ann":{"outcome":"moves","from":"s1","to":"n1","displaces":"bob",`
+    + `"pay":90.25,"protected_pay":9.75,"passed_over":[]},`
+    + `"cho":{"outcome":"stays","position":"n2"},`
+    + `"bob":{"outcome":"no_job","from":"n1","displaced_by":"ann","passed_over":[`
+    + `{"position":"s1","reason":"depot_closing"},`
+    + `{"position":"n2","reason":{"holder_not_junior":"cho"}}]}`
+    + `},"chains":[["ann","bob"]]}`
+  expect as_json(settlement.settle(sample)) == json.pretty(expected) + "\n"
+}

@@ -1,4 +1,5 @@
 // Settles everyone's claim. This is the library's entry point.
+import json { Json }
 import ./choice { Holders, PassedOver }
 import ./closure { Closure, EmployeeId, Pay, PositionId }
 
@@ -17,6 +18,8 @@ pub data Move {
 }
 
 pub data NoJob { from: PositionId, displaced_by: EmployeeId?, passed_over: List<PassedOver> }
+
+pub Outcome is Json { tag = :member("outcome") }
 
 // The outcomes are in order of seniority.
 pub type Settlement { pub readonly outcomes: Map<EmployeeId, Outcome> }
