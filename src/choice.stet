@@ -1,5 +1,6 @@
 // One person's turn: which of their choices they can have, and which one they get.
 import ./closure { Closure, Employee, EmployeeId, Km, PositionId }
+import ./terms { may_displace, suits }
 
 // Who holds each filled position, at some point in the settlement.
 pub type Holders = Map<PositionId, EmployeeId>
@@ -15,11 +16,74 @@ pub type Obstacle =
 
 pub data PassedOver { position: PositionId, reason: Obstacle }
 
+// What a checked closure gives each turn.
+pub spec fn is_ready(closure: Closure, holders: Holders, employee: Employee) -> Bool {
+  terms.is_complete(closure, employee)
+    and every _, holder in holders { closure.employees.has(holder) }
+}
+
+// The job suits them, and it's either vacant or held by someone whom they may displace.
+pub spec fn is_available(
+  closure: Closure,
+  holders: Holders,
+  employee: Employee,
+  job: PositionId,
+) -> Bool {
+  suits(closure, employee, job)
+    and if holders.get(job) is some(holder) { may_displace(closure, employee, holder) }
+}
+
+// No other available choice beats this one. A vacancy beats a filled job, and otherwise rank
+// decides.
+pub spec fn is_best_choice(
+  closure: Closure,
+  holders: Holders,
+  employee: Employee,
+  job: PositionId,
+) -> Bool {
+  is_available(closure, holders, employee, job) and any rank, listed in employee.choices {
+    listed == job and every other_rank, other in employee.choices {
+      if is_available(closure, holders, employee, other) {
+        if holders.has(job) == holders.has(other) { rank <= other_rank } else { holders.has(other) }
+      }
+    }
+  }
+}
+
 // Returns the best suitable vacancy, or else the best job that they may take from its holder.
 pub fn choose(closure: Closure, holders: Holders, employee: Employee) -> PositionId? {
-  available =
-    employee.choices.filter(choice => obstacle(closure, holders, employee, choice) is none)
-  available.first_where(choice => not holders.has(choice)) else available.first()
+  proved require is_ready(closure, holders, employee)
+  claim match result {
+    some(job) => is_best_choice(closure, holders, employee, job)
+    none => every choice in employee.choices {
+      not is_available(closure, holders, employee, choice)
+    }
+  }
+
+  var to_take: PositionId? = none
+  spec var take_rank = 0
+  for rank, choice in employee.choices {
+    invariant every earlier in 0..rank {
+      if is_available(closure, holders, employee, employee.choices[earlier]) {
+        holders.has(employee.choices[earlier]) and to_take is not none and take_rank <= earlier
+      }
+    }
+
+    invariant if to_take is some(job) {
+      0 <= take_rank < rank
+        and employee.choices[take_rank] == job
+        and is_available(closure, holders, employee, job)
+    }
+
+    if obstacle(closure, holders, employee, choice) is not none { continue }
+    if not holders.has(choice) { return choice }
+    if to_take is none {
+      to_take = choice
+      spec take_rank = rank
+    }
+  }
+
+  to_take
 }
 
 // Explains each choice that's ranked above the one that `choose` gave, or all of them if it gave
@@ -30,6 +94,8 @@ pub fn passed_over(
   employee: Employee,
   chosen: PositionId?,
 ) -> List<PassedOver> {
+  proved require is_ready(closure, holders, employee)
+
   var passed = List<PassedOver>()
   for position in employee.choices {
     if position == chosen { break }
@@ -46,6 +112,9 @@ fn obstacle(
   employee: Employee,
   choice: PositionId,
 ) -> Obstacle? {
+  proved require is_ready(closure, holders, employee) and employee.choices.has(choice)
+  claim (result is none) == is_available(closure, holders, employee, choice)
+
   if job_obstacle(closure, employee, choice) is some(reason) { return reason }
 
   holder_id = try holders.get(choice)
@@ -57,6 +126,9 @@ fn obstacle(
 
 // Returns what rules the job out for this person, whoever holds it.
 fn job_obstacle(closure: Closure, employee: Employee, choice: PositionId) -> Obstacle? {
+  proved require terms.is_complete(closure, employee) and employee.choices.has(choice)
+  claim (result is none) == suits(closure, employee, choice)
+
   position = closure.positions[choice]
   if position.depot == closure.closing_depot { return :depot_closing }
   if position.requires.first_where(needed => not employee.qualifications.has(needed))

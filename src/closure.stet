@@ -1,6 +1,7 @@
 // The facts of a depot's closure, and the check that they make sense together.
 import json { Json }
 import time
+import ./terms
 
 pub type DepotId = distinct Text
 pub type PositionId = distinct Text
@@ -57,6 +58,8 @@ pub Mistake is Shown {
 
 // A distance that's only given one way is the same on the way back.
 pub fn Closure.km_between(self, from: DepotId, to: DepotId) -> Km? {
+  claim result == terms.distance(self, from, to)
+
   if from == to { return 0 }
   @km_one_way(from, to) else @km_one_way(to, from)
 }
@@ -68,10 +71,27 @@ fn Closure.km_one_way(self, from: DepotId, to: DepotId) -> Km? {
 
 // Fails with the first Mistake that it finds. Otherwise returns who holds each filled position.
 pub fn Closure.check(self) -> Map<PositionId, EmployeeId> {
+  claim succeeds == terms.is_sound(self)
+  claim if succeeds {
+    every id, employee in @employees { result.get(employee.position) == id }
+      and every position, id in result {
+        @employees.has(id) and @employees[id].position == position
+      }
+  }
+
   @check_depots()
 
   var holders = Map<PositionId, EmployeeId>()
   for id, employee in @employees {
+    invariant every position, holder in holders {
+      @employees.has(holder) and not _rest.has(holder) and @employees[holder].position == position
+    }
+
+    invariant every other, colleague in @employees {
+      _rest.has(other)
+        or (holders.get(colleague.position) == other and terms.is_complete(self, colleague))
+    }
+
     @check_employee(id, employee)
     if holders.get(employee.position) is some(first) {
       fail Mistake.two_holders(employee.position, first, id)
@@ -84,6 +104,8 @@ pub fn Closure.check(self) -> Map<PositionId, EmployeeId> {
 }
 
 fn Closure.check_depots(self) {
+  claim succeeds == terms.lists_its_depots(self)
+
   @check_depot(@closing_depot)
   for _, position in @positions { @check_depot(position.depot) }
   for _, depot in @depots {
@@ -96,6 +118,8 @@ fn Closure.check_depot(self, depot: DepotId) {
 }
 
 fn Closure.check_employee(self, id: EmployeeId, employee: Employee) {
+  claim succeeds == terms.is_complete(self, employee)
+
   held = @positions.get(employee.position) else fail Mistake.unknown_position(id, employee.position)
   for choice in employee.choices {
     wanted = @positions.get(choice) else fail Mistake.unknown_position(id, choice)

@@ -95,6 +95,9 @@ fn by_seniority(closure: Closure) -> List<EmployeeId> {
 }
 
 fn take_turn(closure: Closure, holders: Holders, id: EmployeeId) -> Outcome {
+  proved require closure.employees.has(id)
+    and choice.is_ready(closure, holders, closure.employees[id])
+
   employee = closure.employees[id]
   from = employee.position
   displaced_by: EmployeeId? = if holders[from] == id { none } else { holders[from] }

@@ -1,0 +1,58 @@
+// The staff agreement's terms, as the claims use them. None of this runs, and none of it calls the
+// code that it's used to judge.
+import ./closure { Closure, DepotId, Employee, EmployeeId, PositionId }
+
+pub spec fn distance(closure: Closure, from: DepotId, to: DepotId) -> Int? {
+  if from == to { return 0 }
+  if closure.depots.get(from) is some(start) and start.km_to.get(to) is some(km) { return km }
+  if closure.depots.get(to) is some(end) and end.km_to.get(from) is some(km) { return km }
+  none
+}
+
+// Every position that they name exists, and their travel limit can be applied to each choice.
+pub spec fn is_complete(closure: Closure, employee: Employee) -> Bool {
+  closure.positions.get(employee.position) is some(held) and every choice in employee.choices {
+    closure.positions.get(choice) is some(wanted)
+      and (employee.travel_limit_km is none
+        or distance(closure, held.depot, wanted.depot) is not none)
+  }
+}
+
+pub spec fn lists_its_depots(closure: Closure) -> Bool {
+  closure.depots.has(closure.closing_depot)
+    and every _, position in closure.positions { closure.depots.has(position.depot) }
+    and every _, depot in closure.depots {
+      every other, _ in depot.km_to { closure.depots.has(other) }
+    }
+}
+
+// The closure has none of the mistakes that it can be refused for.
+pub spec fn is_sound(closure: Closure) -> Bool {
+  lists_its_depots(closure)
+    and every _, employee in closure.employees { is_complete(closure, employee) }
+    and every a, first in closure.employees {
+      every b, second in closure.employees { a == b or first.position != second.position }
+    }
+}
+
+// The position is still there after the closure.
+pub spec fn remains(closure: Closure, id: PositionId) -> Bool {
+  closure.positions.get(id) is some(position) and position.depot != closure.closing_depot
+}
+
+// The position remains, they have all that it requires, and it's within their travel limit.
+pub spec fn suits(closure: Closure, employee: Employee, id: PositionId) -> Bool {
+  wanted = closure.positions.get(id) else return false
+  held = closure.positions.get(employee.position) else return false
+  remains(closure, id)
+    and every needed in wanted.requires { employee.qualifications.has(needed) }
+    and if employee.travel_limit_km is some(limit) {
+      distance(closure, held.depot, wanted.depot) is some(km) and km <= limit
+    }
+}
+
+pub spec fn may_displace(closure: Closure, employee: Employee, holder: EmployeeId) -> Bool {
+  closure.employees.get(holder) is some(colleague)
+    and not colleague.is_protected
+    and employee.service_date < colleague.service_date
+}
