@@ -1,7 +1,11 @@
 // Settles everyone's claim. This is the library's entry point.
+part proofs/settlement
+
 import json { Json }
 import ./choice { Holders, PassedOver }
 import ./closure { Closure, EmployeeId, Pay, PositionId }
+import ./guarantees { Outcomes, found_no_vacancy, holds, is_fair_loss, no_junior_took_vacancy }
+import ./terms { may_displace, remains, suits }
 
 pub type Outcome = stays(Stay) | moves(Move) | no_job(NoJob)
 
@@ -79,8 +83,27 @@ fn Settlement.follow(
 // One pass in order of seniority follows every displacement to its end. Only a junior can be
 // displaced, so their turn is still to come, and nobody whose turn is over can be moved again.
 pub fn settle(closure: Closure) -> Settlement {
-  var holders = closure.check(), outcomes = Map<EmployeeId, Outcome>()
-  for id in by_seniority(closure) {
+  claim succeeds == terms.is_sound(closure)
+  claim if succeeds { guarantees.everyone_appears(closure, result.outcomes) }
+  claim if succeeds { guarantees.no_job_is_shared(closure, result.outcomes) }
+  claim if succeeds { guarantees.losses_are_fair(closure, result.outcomes) }
+  claim if succeeds { guarantees.moves_are_proper(closure, result.outcomes) }
+  claim if succeeds {
+    guarantees.the_jobless_had_no_option(closure, result.outcomes)
+  }
+
+  claim if succeeds { guarantees.vacancies_come_first(closure, result.outcomes) }
+
+  var holders = closure.check(), outcomes = Outcomes()
+  order = by_seniority(closure)
+  for turn, id in order {
+    invariant every at, other in order { outcomes.has(other) == (at < turn) }
+    invariant seniors_went_first(closure, outcomes)
+    invariant holders_agree(closure, holders, outcomes)
+    invariant guarantees.losses_are_fair(closure, outcomes)
+    invariant guarantees.moves_are_proper(closure, outcomes)
+    invariant obstacles_last(closure, holders, outcomes)
+
     outcome = take_turn(closure, holders, id)
     if outcome is :moves(move) { holders[move.to] = id }
     outcomes[id] = outcome
@@ -91,12 +114,23 @@ pub fn settle(closure: Closure) -> Settlement {
 
 // Ties go by id, so that the order of the input never matters.
 fn by_seniority(closure: Closure) -> List<EmployeeId> {
+  claim every id, _ in closure.employees { result.has(id) }
+  claim every id in result { closure.employees.has(id) }
+  claim every later, junior in result {
+    every senior in result[..later] {
+      senior != junior
+        and closure.employees[senior].service_date <= closure.employees[junior].service_date
+    }
+  }
+
   closure.employees.keys().sorted_by(id => (closure.employees[id].service_date, id))
 }
 
 fn take_turn(closure: Closure, holders: Holders, id: EmployeeId) -> Outcome {
   proved require closure.employees.has(id)
     and choice.is_ready(closure, holders, closure.employees[id])
+  proved require holders.has(closure.employees[id].position)
+  claim is_turn(closure, holders, id, result)
 
   employee = closure.employees[id]
   from = employee.position

@@ -1,0 +1,131 @@
+// What a settlement promises, in terms of the facts that came in and the outcomes that go out.
+// `settlement.settle` claims each of these. None of them runs.
+import ./closure { Closure, Employee, EmployeeId, PositionId }
+import ./settlement { Move, Outcome }
+import ./terms { may_displace, remains, suits }
+
+pub type Outcomes = Map<EmployeeId, Outcome>
+
+pub spec fn holds(outcome: Outcome, position: PositionId) -> Bool {
+  match outcome {
+    :stays(stay) => stay.position == position
+    :moves(move) => move.to == position
+    :no_job(_) => false
+  }
+}
+
+// A Map has each key only once, so this says that everyone appears exactly once.
+pub spec fn everyone_appears(closure: Closure, outcomes: Outcomes) -> Bool {
+  every id, _ in closure.employees { outcomes.has(id) }
+    and every id, _ in outcomes { closure.employees.has(id) }
+}
+
+pub spec fn no_job_is_shared(closure: Closure, outcomes: Outcomes) -> Bool {
+  every position, _ in closure.positions {
+    every a, first in outcomes {
+      every b, second in outcomes {
+        if holds(first, position) and holds(second, position) { a == b }
+      }
+    }
+  }
+}
+
+// Someone either keeps a job that remains, or loses theirs to the closure or to a colleague who may
+// displace them and who ends up holding it. The outcome says which, and names the colleague.
+pub spec fn losses_are_fair(closure: Closure, outcomes: Outcomes) -> Bool {
+  every id, outcome in outcomes {
+    closure.employees.get(id) is some(employee) and match outcome {
+      :stays(stay) => stay.position == employee.position and remains(closure, stay.position)
+      :moves(move) => move.from == employee.position
+        and is_fair_loss(closure, outcomes, id, move.from, move.displaced_by)
+      :no_job(no_job) => no_job.from == employee.position
+        and is_fair_loss(closure, outcomes, id, no_job.from, no_job.displaced_by)
+    }
+  }
+}
+
+pub spec fn is_fair_loss(
+  closure: Closure,
+  outcomes: Outcomes,
+  id: EmployeeId,
+  from: PositionId,
+  displaced_by: EmployeeId?,
+) -> Bool {
+  displacer = displaced_by else return not remains(closure, from)
+  closure.employees.get(displacer) is some(senior)
+    and may_displace(closure, senior, id)
+    and outcomes.get(displacer) is some(:moves(move))
+    and move.to == from
+    and move.displaces == id
+}
+
+// A move is to a job that they chose and that suits them, and it names whoever held that job. They
+// earn the higher of the two positions' pay.
+pub spec fn moves_are_proper(closure: Closure, outcomes: Outcomes) -> Bool {
+  every id, outcome in outcomes {
+    if outcome is :moves(move) {
+      closure.employees.get(id) is some(employee) and is_proper_move(closure, employee, move)
+    }
+  }
+}
+
+pub spec fn is_proper_move(closure: Closure, employee: Employee, move: Move) -> Bool {
+  before = closure.positions.get(employee.position) else return false
+  after = closure.positions.get(move.to) else return false
+  employee.choices.has(move.to)
+    and suits(closure, employee, move.to)
+    and move.pay == after.pay
+    and move.pay + move.protected_pay == max(before.pay, after.pay)
+    and match move.displaces {
+      some(holder) =>
+        may_displace(closure, employee, holder) and closure.employees[holder].position == move.to
+      none => every _, colleague in closure.employees { colleague.position != move.to }
+    }
+}
+
+// Each job that would suit someone without one ends up with a holder whom they couldn't displace.
+pub spec fn the_jobless_had_no_option(closure: Closure, outcomes: Outcomes) -> Bool {
+  every id, employee in closure.employees {
+    if outcomes.get(id) is some(:no_job(_)) {
+      every choice in employee.choices {
+        if suits(closure, employee, choice) {
+          any holder, outcome in outcomes {
+            holds(outcome, choice) and not may_displace(closure, employee, holder)
+          }
+        }
+      }
+    }
+  }
+}
+
+// If someone displaces a colleague or has no job, each job that would have suited them ends up
+// filled, and no vacancy among those goes to a junior.
+pub spec fn vacancies_come_first(closure: Closure, outcomes: Outcomes) -> Bool {
+  every id, employee in closure.employees {
+    if outcomes.get(id) is some(outcome) and found_no_vacancy(outcome) {
+      every choice in employee.choices {
+        if suits(closure, employee, choice) {
+          any _, other in outcomes { holds(other, choice) }
+            and no_junior_took_vacancy(closure, outcomes, employee, choice)
+        }
+      }
+    }
+  }
+}
+
+pub spec fn found_no_vacancy(outcome: Outcome) -> Bool {
+  outcome is :no_job(_) or (outcome is :moves(move) and move.displaces is not none)
+}
+
+pub spec fn no_junior_took_vacancy(
+  closure: Closure,
+  outcomes: Outcomes,
+  employee: Employee,
+  job: PositionId,
+) -> Bool {
+  every id, colleague in closure.employees {
+    if outcomes.get(id) is some(:moves(move)) and move.to == job and move.displaces is none {
+      colleague.service_date <= employee.service_date
+    }
+  }
+}

@@ -1,0 +1,72 @@
+// Why the guarantees hold: what's true between turns, and that each turn keeps it true.
+part of settlement
+
+// Nobody who has had their turn is junior to anyone who's still waiting.
+spec fn seniors_went_first(closure: Closure, outcomes: Outcomes) -> Bool {
+  every id, _ in outcomes { closure.employees.has(id) } and every a, done in closure.employees {
+    every b, waiting in closure.employees {
+      if outcomes.has(a) and not outcomes.has(b) { done.service_date <= waiting.service_date }
+    }
+  }
+}
+
+// The holders agree with the outcomes so far, and with the input for those still waiting.
+spec fn holders_agree(closure: Closure, holders: Holders, outcomes: Outcomes) -> Bool {
+  every position, holder in holders {
+    closure.employees.get(holder) is some(employee) and match outcomes.get(holder) {
+      some(outcome) => holds(outcome, position) or not remains(closure, position)
+      none => employee.position == position
+    }
+  }
+    and every id, outcome in outcomes {
+      match outcome {
+        :stays(stay) => holders.get(stay.position) == id
+        :moves(move) => holders.get(move.to) == id
+        :no_job(_) => true
+      }
+    }
+    and every id, employee in closure.employees {
+      holders.get(employee.position) is some(holder)
+        and (holder == id
+          or (remains(closure, employee.position)
+            and is_fair_loss(closure, outcomes, id, employee.position, holder)))
+    }
+}
+
+// What stood in someone's way on their turn still does.
+spec fn obstacles_last(closure: Closure, holders: Holders, outcomes: Outcomes) -> Bool {
+  every id, employee in closure.employees {
+    if outcomes.get(id) is some(outcome) and found_no_vacancy(outcome) {
+      every job in employee.choices {
+        if suits(closure, employee, job) {
+          holders.get(job) is some(holder)
+            and (outcome is :moves(_) or not may_displace(closure, employee, holder))
+            and no_junior_took_vacancy(closure, outcomes, employee, job)
+        }
+      }
+    }
+  }
+}
+
+// What `take_turn` gives.
+spec fn is_turn(closure: Closure, holders: Holders, id: EmployeeId, outcome: Outcome) -> Bool {
+  employee = closure.employees.get(id) else return false
+  holder = holders.get(employee.position) else return false
+  keeps_job = holder == id and remains(closure, employee.position)
+  match outcome {
+    :stays(stay) => keeps_job and stay.position == employee.position
+    :moves(move) => not keeps_job
+      and move.from == employee.position
+      and (if holder == id { move.displaced_by is none } else { move.displaced_by == holder })
+      and move.displaces == holders.get(move.to)
+      and choice.is_best_choice(closure, holders, employee, move.to)
+      and closure.positions.get(move.from) is some(before)
+      and closure.positions.get(move.to) is some(after)
+      and move.pay == after.pay
+      and move.pay + move.protected_pay == max(before.pay, after.pay)
+    :no_job(no_job) => not keeps_job
+      and no_job.from == employee.position
+      and (if holder == id { no_job.displaced_by is none } else { no_job.displaced_by == holder })
+      and every job in employee.choices { not choice.is_available(closure, holders, employee, job) }
+  }
+}
