@@ -50,15 +50,23 @@ pub spec fn is_best_choice(
   }
 }
 
+// It's their best choice, or it's none and no choice is available.
+spec fn is_entitlement(
+  closure: Closure,
+  holders: Holders,
+  employee: Employee,
+  chosen: PositionId?,
+) -> Bool {
+  match chosen {
+    some(job) => is_best_choice(closure, holders, employee, job)
+    none => every job in employee.choices { not is_available(closure, holders, employee, job) }
+  }
+}
+
 // Returns the best suitable vacancy, or else the best job that they may take from its holder.
 pub fn choose(closure: Closure, holders: Holders, employee: Employee) -> PositionId? {
   proved require is_ready(closure, holders, employee)
-  claim match result {
-    some(job) => is_best_choice(closure, holders, employee, job)
-    none => every choice in employee.choices {
-      not is_available(closure, holders, employee, choice)
-    }
-  }
+  claim is_entitlement(closure, holders, employee, result)
 
   var to_take: PositionId? = none
   spec var take_rank = 0
@@ -95,9 +103,12 @@ pub fn passed_over(
   chosen: PositionId?,
 ) -> List<PassedOver> {
   proved require is_ready(closure, holders, employee)
+  proved require is_entitlement(closure, holders, employee, chosen)
 
   var passed = List<PassedOver>()
-  for position in employee.choices {
+  for rank, position in employee.choices {
+    invariant every earlier in 0..rank { employee.choices[earlier] != chosen }
+
     if position == chosen { break }
     reason = obstacle(closure, holders, employee, position) else :vacancy_first(holders[position])
     passed.push(PassedOver { position, reason })

@@ -83,6 +83,8 @@ fn Settlement.follow(
 // One pass in order of seniority follows every displacement to its end. Only a junior can be
 // displaced, so their turn is still to come, and nobody whose turn is over can be moved again.
 pub fn settle(closure: Closure) -> Settlement {
+  claim never panics
+  claim terminates
   claim succeeds == terms.is_sound(closure)
   claim if succeeds { guarantees.everyone_appears(closure, result.outcomes) }
   claim if succeeds { guarantees.no_job_is_shared(closure, result.outcomes) }
