@@ -22,3 +22,8 @@ The spec is a short brief, so each of these was decided here. Check them against
 - A person accepts a job only if it's among their choices and within their travel limit. A vacancy that they didn't list is never given to them.
 - Only someone who has lost their job moves. The choices of everyone else are ignored, though they're still checked for mistakes.
 - Nobody is steered to a lower choice to save a junior colleague's job. Seniority decides, even where another arrangement would place more people.
+- Ids and qualifications are compared exactly, so `Van` isn't `van`.
+- If a distance is given in both directions, the one from the person's present depot counts.
+- Qualifications are checked only for a move. Nobody loses the job that they hold for lack of one.
+- A choice that's repeated, or that's at the closing depot, isn't a mistake. It's passed over like any other.
+- A reason for passing over a choice describes that person's turn, and is the first that applies of: the closing depot, a qualification, distance, a protected holder, a holder who isn't junior, and a vacancy coming first.

@@ -1,3 +1,80 @@
 # Jobs After a Depot Closes
 
-Settles employees' claims to the remaining jobs when a depot closes. So far it reads a closure, such as examples/south.json, and prints who ends up where, and why.
+A library, with a small command, that settles employees' claims to the remaining jobs when a depot closes.
+
+People who lose their job choose in order of seniority. A job is suitable if they chose it, are qualified for it and can travel to it. Each takes their highest-ranked suitable vacancy. If there's none, they take their highest-ranked suitable job from a junior who isn't protected, and that junior chooses in their own turn. The result gives every move, the protected pay, the chain behind each outcome, and why each higher choice was passed over. NOTES.md has the questions that the spec left open, and how they were decided.
+
+## The command
+
+    stet build                                    # writes tmp/main
+    tmp/main examples/south.json                  # prints examples/south.txt
+    tmp/main examples/south.json --json           # the same, for other programs
+    tmp/main examples/south.json --explain bob    # only the chain behind one outcome
+
+The last one prints:
+
+      ann loses south-lead as the depot closes.
+        Can't have north-lead: dev holds it and is protected.
+        Can't have east-driver: at 80 km, it's beyond their travel limit.
+        Takes north-driver from bob, at 655.50 plus protected pay of 64.50.
+      bob loses north-driver to ann.
+        Can't have east-loader: it needs the qualification forklift.
+        Takes north-picker from eva, at 520.00 plus protected pay of 135.50.
+
+With no file, it reads standard input. It exits with 0 once it has settled, even if someone has no job, 1 for a mistake in the input, 2 for a wrong option or a file that can't be read, and 3 if output was lost.
+
+The input is one JSON object, like examples/south.json. It has the id of the `closing_depot`, and three objects that are keyed by id:
+
+| In | Field | Meaning | If left out |
+|-|-|-|-|
+| `depots` | `km_to` | Whole kilometers to other depots. One direction will do for both | none given |
+| `positions` | `depot` | Where the job is. It's for one person, and is vacant if nobody holds it | required |
+| | `pay` | With up to two decimals, in the same currency and period for all | required |
+| | `requires` | Qualifications, all of which are needed | none |
+| `employees` | `position` | The job that they hold now | required |
+| | `service_date` | As `2004-03-01`. The earlier date is the more senior | required |
+| | `choices` | The positions that they'd accept, best first | required |
+| | `qualifications` | What they have | none |
+| | `travel_limit_km` | The farthest that they'll go from their present depot | no limit |
+| | `is_protected` | Nobody may displace them | `false` |
+
+It refuses an unknown field, a repeated id, a depot or position that isn't listed, a position with two holders, and a missing distance that a travel limit needs.
+
+`--json` prints `outcomes`, keyed by employee, and `chains`, in which each person displaced the next. An `outcome` is `stays`, `moves` or `no_job`, with the fields of `Stay`, `Move` or `NoJob` in src/settlement.stet. A field that's none is left out.
+
+## The library
+
+Build a `Closure` (src/closure.stet), or read one from JSON, and call `settle` (src/settlement.stet). It does no input or output, and fails with a `Mistake` if the facts don't fit together. src/report.stet writes a result as text or JSON. From a file in src/:
+
+```stet
+import json
+import ./closure { Closure }
+import ./settlement
+
+const input: [u8] = embed "../examples/south.json"
+
+fn main() {
+  settled = settlement.settle(json.decode_strict<Closure>(input))
+  for id, outcome in settled.outcomes {
+    if outcome is :moves(move) { Console.print("{id}: {move.to}, plus {move.protected_pay}") }
+  }
+
+  Console.print("{settled.chain_behind("eva") else []}")  // ["ann", "bob", "eva"]
+}
+```
+
+## What's proved, and what's tested
+
+These are proved of `settle`, for every closure. The claims are worded in src/guarantees.stet and src/terms.stet.
+
+- It always ends without a panic, given enough memory, and refuses a `Closure` only for one of the mistakes above.
+- Every employee appears exactly once, no position has two holders, and nobody is left at the closed depot.
+- A job is lost only to the closure, or to a strictly senior colleague who ends up holding it. Nobody protected is displaced.
+- Every move is to a job that the person chose, is qualified for and can travel to.
+- If someone has no job, every job that suits them ends up with a holder who's protected or isn't junior to them. So none stays vacant.
+- If someone displaces a colleague, no vacancy that would have suited them stays open or goes to a junior.
+- Pay plus protected pay is exactly the higher of the old and the new position's pay.
+
+It's also proved that each turn gives the highest-ranked choice available at that moment, with vacancies first, and that turns go in order of service date.
+
+Only tested: the order among equal dates, the lists of chains, the reasons for passing over a choice, reading the JSON, the reports and the command. The tests compare jobs, pay and chains with a separate, slow model on thousands of generated closures, and run the built program on a chain of 100,000 people.
