@@ -83,3 +83,47 @@ test "someone without a job has a reason for every choice" {
     PassedOver { position: "n2", reason: :holder_not_junior("tie") },
   ]
 }
+
+// At first every reason applies to e1. They're then lifted one at a time.
+test "the reason given is the first that applies" {
+  var sample = closure_of(
+    ["s1", "e1", "n1"],
+    [("ann", worker("s1", 2005, ["e1", "n1"])), ("old", worker("e1", 2000))],
+  )
+  sample.closing_depot = "east"
+  sample.positions["e1"].requires = ["van", "forklift", "first aid"]
+  sample.employees["ann"].qualifications = ["van"]
+  sample.employees["ann"].travel_limit_km = 79
+  sample.employees["old"].is_protected = true
+  expect anns_reasons(sample)[0].reason == :depot_closing
+
+  sample.closing_depot = "south"
+  expect anns_reasons(sample)[0].reason == :lacks_qualification("forklift")
+
+  sample.employees["ann"].qualifications.push("forklift")
+  expect anns_reasons(sample)[0].reason == :lacks_qualification("first aid")
+
+  sample.employees["ann"].qualifications.push("first aid")
+  expect anns_reasons(sample)[0].reason == :too_far(80)
+
+  sample.employees["ann"].travel_limit_km = 80
+  expect anns_reasons(sample)[0].reason == :holder_protected("old")
+
+  sample.employees["old"].is_protected = false
+  expect anns_reasons(sample)[0].reason == :holder_not_junior("old")
+
+  sample.employees["old"] = worker("e1", 2010)
+  expect anns_reasons(sample)[0].reason == :vacancy_first("old")
+}
+
+test "a qualification is matched exactly" {
+  var sample = anns_turn(["n5"])
+  sample.positions["n5"].requires = ["van"]
+  sample.employees["ann"].qualifications = ["Van", "van ", "vans"]
+  expect anns_obstacle(sample, "n5") == :lacks_qualification("van")
+}
+
+test "a repeated choice is explained each time, until the one that's given" {
+  expect anns_reasons(anns_turn(["n1", "n1", "n3", "n1", "n3"])).map(passed => passed.position)
+    == [PositionId("n1"), PositionId("n1")]
+}

@@ -1,5 +1,6 @@
 // Compares the library with a slow model of the spec, which shares none of its code.
 import random
+import ./choice { Obstacle, PassedOver }
 import ./closure { Closure, Employee, EmployeeId, PositionId }
 import ./samples { job, three_depots, worker }
 import ./settlement { settle }
@@ -12,7 +13,7 @@ fn random_closure(seed: u64) -> Closure {
   size = 1 + rng.below(14)
   for n in 0..size {
     var position = job(depots[rng.below(3)], closure.Money.units(rng.below(4) * 2550))
-    position.requires = skills[rng.below(4)]
+    position.requires = skills[rng.below(5)]
     sample.positions[PositionId("p{n}")] = position
     if rng.below(6) == 0 { continue }
 
@@ -48,10 +49,48 @@ fn model_accepts(sample: Closure, employee: Employee, wanted: PositionId) -> Boo
 data Model {
   jobs: Map<EmployeeId, PositionId> = Map(),
   displaced_by: Map<EmployeeId, EmployeeId> = Map(),
+  passed_over: Map<EmployeeId, List<PassedOver>> = Map(),
 }
 
 fn Model.holder(self, position: PositionId) -> EmployeeId? {
   @jobs.keys().first_where(id => @jobs[id] == position)
+}
+
+// Returns every reason that applies to this choice right now, in the order that NOTES.md gives.
+fn Model.reasons(self, sample: Closure, employee: Employee, wanted: PositionId) -> List<Obstacle> {
+  var reasons = List<Obstacle>()
+  position = sample.positions[wanted]
+  if position.depot == "south" { reasons.push(:depot_closing) }
+  for needed in position.requires {
+    if not employee.qualifications.has(needed) { reasons.push(:lacks_qualification(needed)) }
+  }
+
+  km = model_km(Str(sample.positions[employee.position].depot), Str(position.depot))
+  if km > (employee.travel_limit_km else 1000) { reasons.push(:too_far(km)) }
+
+  other = @holder(wanted) else return reasons
+  holder = sample.employees[other]
+  if holder.is_protected { reasons.push(:holder_protected(other)) }
+  if holder.service_date.year <= employee.service_date.year {
+    reasons.push(:holder_not_junior(other))
+  }
+
+  if employee.choices.any(job => model_accepts(sample, employee, job) and @holder(job) is none) {
+    reasons.push(:vacancy_first(other))
+  }
+
+  reasons
+}
+
+// Returns the first reason against each choice, as far as the first choice that has none.
+fn Model.explain(self, sample: Closure, employee: Employee) -> List<PassedOver> {
+  var passed = List<PassedOver>()
+  for position in employee.choices {
+    reason = @reasons(sample, employee, position).first() else break
+    passed.push(PassedOver { position, reason })
+  }
+
+  passed
 }
 
 // Keeps a list of the people who have lost their jobs, and serves its most senior until it's empty.
@@ -68,6 +107,7 @@ fn model(sample: Closure) -> Model {
   while waiting.find_min_by(id => (sample.employees[id].service_date.year, Str(id))) is some(at) {
     id = waiting.remove(at)
     employee = sample.employees[id]
+    state.passed_over[id] = state.explain(sample, employee)
     options = employee.choices.filter(wanted => model_accepts(sample, employee, wanted))
     if options.first_where(wanted => state.holder(wanted) is none) is some(vacancy) {
       state.jobs[id] = vacancy
@@ -115,8 +155,12 @@ fn expect_same_as_model(sample: Closure) {
         expect move.displaced_by == displaced_by and move.displaces == displaces
         expect move.pay == sample.positions[move.to].pay
         expect move.pay + move.protected_pay == max(move.pay, sample.positions[from].pay)
+        expect move.passed_over == expected.passed_over[id]
       }
-      :no_job(no_job) => expect no_job.from == from and no_job.displaced_by == displaced_by
+      :no_job(no_job) => {
+        expect no_job.from == from and no_job.displaced_by == displaced_by
+        expect no_job.passed_over == expected.passed_over[id]
+      }
     }
   }
 
