@@ -1,18 +1,21 @@
 // Compares the library with a slow model of the spec, which shares none of its code.
+import json { Json }
 import random
 import ./choice { Obstacle, PassedOver }
 import ./closure { Closure, Employee, EmployeeId, PositionId }
+import ./report
 import ./samples { job, three_depots, worker }
-import ./settlement { settle }
+import ./settlement { Outcome, settle }
 
 // A small, crowded closure, with few enough values that ties and clashes are common.
 fn random_closure(seed: u64) -> Closure {
   var rng = random.new(seed), sample = three_depots()
   depots = ["south", "north", "east"]
   skills: List<List<Text>> = [[], [], ["van"], ["forklift"], ["van", "forklift"]]
+  cents = [0, 1, 100, 2550, 5100, 7650]
   size = 1 + rng.below(14)
   for n in 0..size {
-    var position = job(depots[rng.below(3)], closure.Money.units(rng.below(4) * 2550))
+    var position = job(depots[rng.below(3)], closure.Money.units(cents[rng.below(cents.size)]))
     position.requires = skills[rng.below(5)]
     sample.positions[PositionId("p{n}")] = position
     if rng.below(6) == 0 { continue }
@@ -135,6 +138,89 @@ fn Model.chain_behind(self, id: EmployeeId) -> List<EmployeeId> {
   @chain_behind(displacer) + [id]
 }
 
+fn Model.displaces(self, id: EmployeeId) -> EmployeeId? {
+  @displaced_by.keys().first_where(other => @displaced_by[other] == id)
+}
+
+fn Model.chain_from(self, id: EmployeeId) -> List<EmployeeId> {
+  junior = @displaces(id) else return [id]
+  [id] + @chain_from(junior)
+}
+
+fn seniors_first(sample: Closure) -> List<EmployeeId> {
+  sample.employees.keys().sorted_by(id => (sample.employees[id].service_date.year, Str(id)))
+}
+
+fn Model.chains(self, sample: Closure) -> List<List<EmployeeId>> {
+  seniors_first(sample)
+    .filter(id => sample.positions[sample.employees[id].position].depot == "south")
+    .map(id => @chain_from(id))
+}
+
+// Returns the lines that tell one person's outcome.
+fn Model.story(self, sample: Closure, id: EmployeeId) -> Text {
+  from = sample.employees[id].position
+  if @jobs.get(id) == from { return "  {id} keeps {from}.\n" }
+
+  var story = match @displaced_by.get(id) {
+    some(senior) => "  {id} loses {from} to {senior}.\n"
+    none => "  {id} loses {from} as the depot closes.\n"
+  }
+
+  for passed in @passed_over[id] {
+    story += "    Can't have {passed.position}: {model_wording(passed.reason)}.\n"
+  }
+
+  to = @jobs.get(id) else return story + "    Has no option left.\n"
+  story += match @displaces(id) {
+    some(junior) => "    Takes {to} from {junior}"
+    none => "    Takes the vacancy {to}"
+  }
+
+  (before, after) = (sample.positions[from].pay, sample.positions[to].pay)
+  if after >= before { return story + ", at {after}.\n" }
+  story + ", at {after} plus protected pay of {before - after}.\n"
+}
+
+fn model_wording(reason: Obstacle) -> Text {
+  match reason {
+    :depot_closing => "it's at the closing depot"
+    :lacks_qualification(name) => "it needs the qualification {name}"
+    :too_far(km) => "at {km} km, it's beyond their travel limit"
+    :holder_protected(id) => "{id} holds it and is protected"
+    :holder_not_junior(id) => "{id} holds it and isn't junior"
+    :vacancy_first(id) => "{id} holds it, and a suitable vacancy comes first"
+  }
+}
+
+fn Model.stories(self, sample: Closure, ids: [EmployeeId]) -> Text {
+  ids.map(id => @story(sample, id)).join("")
+}
+
+fn Model.text_report(self, sample: Closure) -> Text {
+  staying = seniors_first(sample).filter(id => @jobs.get(id) == sample.employees[id].position)
+  jobless = sample.employees.size - @jobs.size
+  var text =
+    "Moving: {@jobs.size - staying.size}. Without a job: {jobless}. " + "Staying: {staying.size}.\n"
+  for at, chain in @chains(sample) { text += "\nChain {at + 1}\n" + @stories(sample, chain) }
+  if staying.is_empty() { text } else { text + "\nStaying\n" + @stories(sample, staying) }
+}
+
+data PrintedJson is Json { outcomes: Map<EmployeeId, Outcome>, chains: List<List<EmployeeId>> }
+
+fn expect_same_reports(sample: Closure) {
+  expected = model(sample)
+  settled = settle(sample)
+  expect report.text(settled) == expected.text_report(sample)
+  for id, _ in sample.employees {
+    expect report.explain(settled, id) == expected.stories(sample, expected.chain_behind(id))
+  }
+
+  printed = json.decode_strict<PrintedJson>(report.as_json(settled))
+  expect printed.outcomes == settled.outcomes and printed.outcomes.keys() == seniors_first(sample)
+  expect printed.chains == expected.chains(sample)
+}
+
 fn expect_same_as_model(sample: Closure) {
   expected = model(sample)
   settled = settle(sample)
@@ -142,8 +228,7 @@ fn expect_same_as_model(sample: Closure) {
   for id, outcome in settled.outcomes {
     from = sample.employees[id].position
     displaced_by: EmployeeId? = expected.displaced_by.get(id)
-    displaces: EmployeeId? =
-      expected.displaced_by.keys().first_where(other => expected.displaced_by[other] == id)
+    displaces = expected.displaces(id)
     expect outcome.job() == expected.jobs.get(id)
     expect settled.chain_behind(id) == expected.chain_behind(id)
     has_lost_job = expected.jobs.get(id) != from
@@ -179,4 +264,10 @@ test "it agrees with the model on fixed closures, many of which have long chains
   }
 
   expect long_chains > 100
+}
+
+test "each report is the model's, in full" (seed: u64) { expect_same_reports(random_closure(seed)) }
+
+test "each report is the model's on fixed closures" {
+  for seed in 0..500 { expect_same_reports(random_closure(u64(seed))) }
 }

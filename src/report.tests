@@ -1,3 +1,4 @@
+import ./closure { Money, Pay }
 import ./samples { closure_of, worker }
 
 test "an empty settlement has only its totals" {
@@ -23,6 +24,30 @@ test "it says when a vacancy came before a higher choice" {
     .contains("Can't have n1: bob holds it, and a suitable vacancy comes first.\n")
 }
 
+// Returns the report's last line, when Ann moves from one rate of pay to another.
+fn pay_line(old_pay: Pay, new_pay: Pay) -> Text {
+  var sample = closure_of(["s1", "n1"], [("ann", worker("s1", 2001, ["n1"]))])
+  sample.positions["s1"].pay = old_pay
+  sample.positions["n1"].pay = new_pay
+  lines = text(settlement.settle(sample)).lines().map(line => Text(line))
+  lines[lines.size - 1].trim()
+}
+
+test pay_line {
+  100, 100.01 => "Takes the vacancy n1, at 100.01."
+  100, 100    => "Takes the vacancy n1, at 100.00."
+  100, 99.99  => "Takes the vacancy n1, at 99.99 plus protected pay of 0.01."
+  100, 99     => "Takes the vacancy n1, at 99.00 plus protected pay of 1.00."
+  100, 0      => "Takes the vacancy n1, at 0.00 plus protected pay of 100.00."
+}
+
+test "protected pay of any size is reported to the cent" (cut: u32) {
+  cents = Int(cut) + 1
+  amount = "{cents / 100}.{(cents % 100).zero_pad(2)}"
+  expect pay_line(Money.units(cents + 500), 5)
+    == "Takes the vacancy n1, at 5.00 plus protected pay of {amount}."
+}
+
 test "the JSON has each kind of outcome, and the chains" {
   var sample = closure_of(
     ["s1", "n1", "n2"],
@@ -42,4 +67,19 @@ test "the JSON has each kind of outcome, and the chains" {
     + `{"position":"n2","reason":{"holder_not_junior":"cho"}}]}`
     + `},"chains":[["ann","bob"]]}`
   expect as_json(settlement.settle(sample)) == json.pretty(expected) + "\n"
+}
+
+data Reason is Json { reason: Obstacle }
+
+fn reason_json(reason: Obstacle) -> Text {
+  json.encode(Reason { reason }).trim_prefix(`{"reason":`).trim_suffix("}")
+}
+
+test reason_json {
+  :depot_closing              => `"depot_closing"`
+  :lacks_qualification("van") => `{"lacks_qualification":"van"}`
+  :too_far(80)                => `{"too_far":80}`
+  :holder_protected("bob")    => `{"holder_protected":"bob"}`
+  :holder_not_junior("bob")   => `{"holder_not_junior":"bob"}`
+  :vacancy_first("bob")       => `{"vacancy_first":"bob"}`
 }
