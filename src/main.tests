@@ -80,6 +80,31 @@ test "a mistake in the input is named" with scenarios {
   })
 }
 
+test "a number is refused rather than rounded, and so is a null for protection" with scenarios {
+  with_tool(() => {
+    expect_refusal(
+      `655.50`,
+      `655.505`,
+      "positions.north-driver.pay: must have at most 2 digits after the point",
+    )
+    expect_refusal(`"north": 30`, `"north": -1`, "depots.south.km_to.north: must be at least 0")
+    expect_refusal(
+      `"travel_limit_km": 40`,
+      `"travel_limit_km": 40.5`,
+      "employees.ann.travel_limit_km: must be a whole number",
+    )
+    expect_refusal(`true`, `null`, "employees.dev.is_protected: is null")
+  })
+}
+
+test "a closure without a required fact is refused" with scenarios {
+  with_tool(() => {
+    expect_refusal(example, "", "must be JSON, but is empty")
+    expect_refusal(`, "pay": 655.50`, "", "positions.north-driver.pay: is needed")
+    expect_refusal(`"service_date": "2023-05-15", `, "", "employees.fay.service_date: is needed")
+  })
+}
+
 test "a missing file, and help" with scenarios {
   with_tool(() => {
     expect run_command("x")

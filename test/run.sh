@@ -5,3 +5,11 @@ set -eu
 examples=$(dirname "$0")/../examples
 "$PROGRAM" "$examples/south.json" > out
 diff "$examples/south.txt" out
+
+# Output that's lost to a full disk ends the tool with 3, on a system that can show that.
+if [ -c /dev/full ]; then
+  status=0
+  "$PROGRAM" "$examples/south.json" > /dev/full 2> errors || status=$?
+  test "$status" = 3
+  grep -q 'the output is incomplete' errors
+fi
