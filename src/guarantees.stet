@@ -2,7 +2,7 @@
 // `settlement.settle` claims each of these. None of them runs.
 import ./closure { Closure, Employee, EmployeeId, PositionId }
 import ./settlement { Move, Outcome }
-import ./terms { may_displace, remains, suits }
+import ./terms { goes_before, may_displace, remains, suits }
 
 pub type Outcomes = Map<EmployeeId, Outcome>
 
@@ -18,6 +18,14 @@ pub spec fn holds(outcome: Outcome, position: PositionId) -> Bool {
 pub spec fn everyone_appears(closure: Closure, outcomes: Outcomes) -> Bool {
   every id, _ in closure.employees { outcomes.has(id) }
     and every id, _ in outcomes { closure.employees.has(id) }
+}
+
+pub spec fn seniors_are_listed_first(closure: Closure, outcomes: Outcomes) -> Bool {
+  every later in 0..outcomes.size {
+    every earlier in 0..later {
+      goes_before(closure, outcomes.key_at(earlier), outcomes.key_at(later))
+    }
+  }
 }
 
 pub spec fn no_job_is_shared(closure: Closure, outcomes: Outcomes) -> Bool {
@@ -127,5 +135,72 @@ pub spec fn no_junior_took_vacancy(
     if outcomes.get(id) is some(:moves(move)) and move.to == job and move.displaces is none {
       colleague.service_date <= employee.service_date
     }
+  }
+}
+
+// Whoever loses their job gets the best one that's left by those who go before them. So a choice
+// that's better for them never stays open, or goes to someone whose turn is later.
+pub spec fn everyone_gets_their_best_choice(closure: Closure, outcomes: Outcomes) -> Bool {
+  every id, outcome in outcomes { is_best_left(closure, outcomes, id, outcome) }
+}
+
+// A vacancy beats a filled job, and otherwise rank decides. Any job beats having none.
+pub spec fn is_best_left(
+  closure: Closure,
+  outcomes: Outcomes,
+  id: EmployeeId,
+  outcome: Outcome,
+) -> Bool {
+  opaque
+
+  employee = closure.employees.get(id) else return false
+  match outcome {
+    :stays(_) => true
+    :moves(move) => employee.choices.find(move.to) is some(rank)
+      and was_open(closure, outcomes, id, move.to)
+      and every other_rank, other in employee.choices {
+        if was_open(closure, outcomes, id, other) {
+          if was_vacant(closure, move.to) == was_vacant(closure, other) {
+            rank <= other_rank
+          } else {
+            was_vacant(closure, move.to)
+          }
+        }
+      }
+    :no_job(_) => every job in employee.choices { not was_open(closure, outcomes, id, job) }
+  }
+}
+
+// They could have had the job on their turn. It suits them, nobody who goes before them has moved
+// to it, and it began vacant or with a holder whom they may displace.
+pub spec fn was_open(
+  closure: Closure,
+  outcomes: Outcomes,
+  id: EmployeeId,
+  job: PositionId,
+) -> Bool {
+  opaque
+
+  employee = closure.employees.get(id) else return false
+  suits(closure, employee, job)
+    and not taken_earlier(closure, outcomes, id, job)
+    and every holder, colleague in closure.employees {
+      if colleague.position == job { may_displace(closure, employee, holder) }
+    }
+}
+
+pub spec fn was_vacant(closure: Closure, job: PositionId) -> Bool {
+  every _, employee in closure.employees { employee.position != job }
+}
+
+// Someone who goes before this person has moved to the job.
+pub spec fn taken_earlier(
+  closure: Closure,
+  outcomes: Outcomes,
+  id: EmployeeId,
+  job: PositionId,
+) -> Bool {
+  any other, outcome in outcomes {
+    goes_before(closure, other, id) and outcome is :moves(move) and move.to == job
   }
 }

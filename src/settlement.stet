@@ -1,11 +1,11 @@
 // Settles everyone's claim. This is the library's entry point.
-part proofs/settlement
+part proofs/settlement, proofs/turns
 
 import json { Json }
 import ./choice { Holders, PassedOver }
 import ./closure { Closure, EmployeeId, Pay, PositionId }
 import ./guarantees { Outcomes, found_no_vacancy, holds, is_fair_loss, no_junior_took_vacancy }
-import ./terms { may_displace, remains, suits }
+import ./terms { goes_before, may_displace, remains, suits }
 
 pub type Outcome = stays(Stay) | moves(Move) | no_job(NoJob)
 
@@ -95,6 +95,13 @@ pub fn settle(closure: Closure) -> Settlement {
   }
 
   claim if succeeds { guarantees.vacancies_come_first(closure, result.outcomes) }
+  claim if succeeds {
+    guarantees.seniors_are_listed_first(closure, result.outcomes)
+  }
+
+  claim if succeeds {
+    guarantees.everyone_gets_their_best_choice(closure, result.outcomes)
+  }
 
   var holders = closure.check(), outcomes = Outcomes()
   order = by_seniority(closure)
@@ -105,10 +112,15 @@ pub fn settle(closure: Closure) -> Settlement {
     invariant guarantees.losses_are_fair(closure, outcomes)
     invariant guarantees.moves_are_proper(closure, outcomes)
     invariant obstacles_last(closure, holders, outcomes)
+    invariant guarantees.seniors_are_listed_first(closure, outcomes)
+    invariant guarantees.everyone_gets_their_best_choice(closure, outcomes)
 
     outcome = take_turn(closure, holders, id)
+    proof turn_gives_best_left(closure, holders, outcomes, id, outcome)
+    spec earlier = outcomes
     if outcome is :moves(move) { holders[move.to] = id }
     outcomes[id] = outcome
+    proof best_choices_last(closure, earlier, outcomes, id)
   }
 
   Settlement { outcomes }
@@ -119,10 +131,7 @@ fn by_seniority(closure: Closure) -> List<EmployeeId> {
   claim every id, _ in closure.employees { result.has(id) }
   claim every id in result { closure.employees.has(id) }
   claim every later, junior in result {
-    every senior in result[..later] {
-      senior != junior
-        and closure.employees[senior].service_date <= closure.employees[junior].service_date
-    }
+    every senior in result[..later] { goes_before(closure, senior, junior) }
   }
 
   closure.employees.keys().sorted_by(id => (closure.employees[id].service_date, id))

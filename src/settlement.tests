@@ -1,3 +1,4 @@
+import time
 import ./samples { closure_of, worker }
 
 // Returns who holds what afterwards, as in "ann:n1 bob:-".
@@ -52,6 +53,31 @@ test "between equals, the first id chooses first, however they're listed" {
   ann = ("ann", worker("s1", 2001, ["n1"]))
   bob = ("bob", worker("s2", 2001, ["n1"]))
   expect jobs(closure_of(["s1", "s2", "n1"], each([ann, bob], [bob, ann]))) == "ann:n1 bob:-"
+}
+
+test "ids are ordered as text, so E10 chooses before E9" {
+  sample = closure_of(
+    ["s1", "s2", "n1"],
+    [("E9", worker("s1", 2001, ["n1"])), ("E10", worker("s2", 2001, ["n1"]))],
+  )
+  expect jobs(sample) == "E10:n1 E9:-"
+}
+
+test "one day's seniority is enough to choose first, and to displace" {
+  var sample = closure_of(
+    ["s1", "s2", "n1"],
+    [
+      ("ann", worker("s1", 2001, ["n1"])),
+      ("bob", worker("s2", 2001, ["n1"])),
+      ("cho", worker("n1", 2001)),
+    ],
+  )
+  day = each("2001-03-01", "2001-03-31", "2001-12-31")
+  sample.employees["bob"].service_date = time.Date.parse(day) else panic("it's a real date")
+  next_day = sample.employees["bob"].service_date.plus_days(1) else panic("it's in range")
+  sample.employees["ann"].service_date = next_day
+  sample.employees["cho"].service_date = next_day
+  expect jobs(sample) == "bob:n1 ann:- cho:-"
 }
 
 test "protection at the closing depot doesn't beat seniority" {

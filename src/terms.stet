@@ -56,3 +56,10 @@ pub spec fn may_displace(closure: Closure, employee: Employee, holder: EmployeeI
     and not colleague.is_protected
     and employee.service_date < colleague.service_date
 }
+
+// The first person has their turn before the second: by service date, and between equals by id.
+pub spec fn goes_before(closure: Closure, first: EmployeeId, second: EmployeeId) -> Bool {
+  closure.employees.get(first) is some(a)
+    and closure.employees.get(second) is some(b)
+    and (a.service_date < b.service_date or (a.service_date == b.service_date and first < second))
+}

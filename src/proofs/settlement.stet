@@ -1,11 +1,11 @@
 // Why the guarantees hold: what's true between turns, and that each turn keeps it true.
 part of settlement
 
-// Nobody who has had their turn is junior to anyone who's still waiting.
+// Everyone who has had their turn goes before everyone who's still waiting.
 spec fn seniors_went_first(closure: Closure, outcomes: Outcomes) -> Bool {
-  every id, _ in outcomes { closure.employees.has(id) } and every a, done in closure.employees {
-    every b, waiting in closure.employees {
-      if outcomes.has(a) and not outcomes.has(b) { done.service_date <= waiting.service_date }
+  every id, _ in outcomes { closure.employees.has(id) } and every a, _ in closure.employees {
+    every b, _ in closure.employees {
+      if outcomes.has(a) and not outcomes.has(b) { goes_before(closure, a, b) }
     }
   }
 }

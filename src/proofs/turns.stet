@@ -1,0 +1,90 @@
+// Why each turn can be judged from the final outcomes alone. The holders that it saw follow from
+// the turns before it, and the turns after it change nothing about those.
+part of settlement
+
+// This person is still waiting, and everyone who has had their turn goes before them.
+spec fn is_next(closure: Closure, outcomes: Outcomes, id: EmployeeId) -> Bool {
+  closure.employees.has(id) and every other, _ in outcomes { goes_before(closure, other, id) }
+}
+
+spec fn adds_outcome(before: Outcomes, after: Outcomes, id: EmployeeId) -> Bool {
+  after.has(id)
+    and every other, earlier in before {
+      after.get(other) is some(kept) and identical(kept, earlier)
+    }
+    and every other, _ in after { other == id or before.has(other) }
+}
+
+proof fn available_is_open(
+  closure: Closure,
+  holders: Holders,
+  outcomes: Outcomes,
+  id: EmployeeId,
+  job: PositionId,
+) {
+  require is_next(closure, outcomes, id), holders_agree(closure, holders, outcomes)
+  require guarantees.losses_are_fair(closure, outcomes)
+  claim guarantees.was_open(closure, outcomes, id, job)
+    == choice.is_available(closure, holders, closure.employees[id], job)
+  claim if guarantees.was_open(closure, outcomes, id, job) {
+    guarantees.was_vacant(closure, job) == not holders.has(job)
+  }
+}
+
+proof fn turn_gives_best_left(
+  closure: Closure,
+  holders: Holders,
+  outcomes: Outcomes,
+  id: EmployeeId,
+  outcome: Outcome,
+) {
+  require is_next(closure, outcomes, id), holders_agree(closure, holders, outcomes)
+  require guarantees.losses_are_fair(closure, outcomes), is_turn(closure, holders, id, outcome)
+  claim guarantees.is_best_left(closure, outcomes, id, outcome)
+
+  prove every job in closure.employees[id].choices {
+    guarantees.was_open(closure, outcomes, id, job)
+        == choice.is_available(closure, holders, closure.employees[id], job)
+      and if guarantees.was_open(closure, outcomes, id, job) {
+        guarantees.was_vacant(closure, job) == not holders.has(job)
+      }
+  } by {
+    available_is_open(closure, holders, outcomes, id, job)
+  }
+}
+
+proof fn best_choice_lasts(
+  closure: Closure,
+  before: Outcomes,
+  after: Outcomes,
+  id: EmployeeId,
+  other: EmployeeId,
+  theirs: Outcome,
+) {
+  require is_next(closure, before, id),
+    adds_outcome(before, after, id),
+    not goes_before(closure, id, other)
+  require guarantees.is_best_left(closure, before, other, theirs)
+  claim guarantees.is_best_left(closure, after, other, theirs)
+
+  prove every job: PositionId {
+    guarantees.taken_earlier(closure, before, other, job)
+      == guarantees.taken_earlier(closure, after, other, job)
+  }
+
+  prove every job: PositionId {
+    guarantees.was_open(closure, before, other, job)
+      == guarantees.was_open(closure, after, other, job)
+  }
+}
+
+proof fn best_choices_last(closure: Closure, before: Outcomes, after: Outcomes, id: EmployeeId) {
+  require is_next(closure, before, id), adds_outcome(before, after, id)
+  require guarantees.everyone_gets_their_best_choice(closure, before),
+    guarantees.is_best_left(closure, before, id, after[id])
+  claim guarantees.everyone_gets_their_best_choice(closure, after)
+
+  prove every other, theirs in after { guarantees.is_best_left(closure, after, other, theirs) } by {
+    best_choice_lasts(closure, before, after, id, other, theirs)
+  }
+}
