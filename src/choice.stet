@@ -63,6 +63,35 @@ spec fn is_entitlement(
   }
 }
 
+// It's the first reason that applies, and anyone whom it names holds the job.
+pub spec fn is_reason(
+  closure: Closure,
+  holders: Holders,
+  employee: Employee,
+  job: PositionId,
+  reason: Obstacle,
+) -> Bool {
+  opaque
+
+  terms.is_first_obstacle(closure, employee, job, reason)
+    and if terms.named_holder(reason) is some(holder) { holders.get(job) == holder }
+}
+
+// These are their first choices, each with its reason. Only a vacancy that they got comes first.
+pub spec fn explains(
+  closure: Closure,
+  holders: Holders,
+  employee: Employee,
+  chosen: PositionId?,
+  passed_over: [PassedOver],
+) -> Bool {
+  every rank, passed in passed_over {
+    employee.choices.get(rank) == passed.position
+      and is_reason(closure, holders, employee, passed.position, passed.reason)
+      and if passed.reason is :vacancy_first(_) { chosen is some(job) and not holders.has(job) }
+  }
+}
+
 // Returns the best suitable vacancy, or else the best job that they may take from its holder.
 pub fn choose(closure: Closure, holders: Holders, employee: Employee) -> PositionId? {
   proved require is_ready(closure, holders, employee)
@@ -104,10 +133,17 @@ pub fn passed_over(
 ) -> List<PassedOver> {
   proved require is_ready(closure, holders, employee)
   proved require is_entitlement(closure, holders, employee, chosen)
+  claim explains(closure, holders, employee, chosen, result)
+  claim if chosen is some(job) {
+    employee.choices.find(job) == result.size
+  } else {
+    employee.choices.size == result.size
+  }
 
   var passed = List<PassedOver>()
   for rank, position in employee.choices {
     invariant every earlier in 0..rank { employee.choices[earlier] != chosen }
+    invariant passed.size == rank and explains(closure, holders, employee, chosen, passed)
 
     if position == chosen { break }
     reason = obstacle(closure, holders, employee, position) else :vacancy_first(holders[position])
@@ -125,6 +161,9 @@ fn obstacle(
 ) -> Obstacle? {
   proved require is_ready(closure, holders, employee) and employee.choices.has(choice)
   claim (result is none) == is_available(closure, holders, employee, choice)
+  claim if result is some(reason) {
+    is_reason(closure, holders, employee, choice, reason) and reason is not :vacancy_first(_)
+  }
 
   if job_obstacle(closure, employee, choice) is some(reason) { return reason }
 
@@ -139,6 +178,10 @@ fn obstacle(
 fn job_obstacle(closure: Closure, employee: Employee, choice: PositionId) -> Obstacle? {
   proved require terms.is_complete(closure, employee) and employee.choices.has(choice)
   claim (result is none) == suits(closure, employee, choice)
+  claim if result is some(reason) {
+    terms.is_first_obstacle(closure, employee, choice, reason)
+      and terms.named_holder(reason) is none
+  }
 
   position = closure.positions[choice]
   if position.depot == closure.closing_depot { return :depot_closing }

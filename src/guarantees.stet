@@ -1,5 +1,6 @@
 // What a settlement promises, in terms of the facts that came in and the outcomes that go out.
 // `settlement.settle` claims each of these. None of them runs.
+import ./choice { PassedOver }
 import ./closure { Closure, Employee, EmployeeId, PositionId }
 import ./settlement { Move, Outcome }
 import ./terms { goes_before, may_displace, remains, suits }
@@ -202,5 +203,71 @@ pub spec fn taken_earlier(
 ) -> Bool {
   any other, outcome in outcomes {
     goes_before(closure, other, id) and outcome is :moves(move) and move.to == job
+  }
+}
+
+// Each choice that's ranked above the job that someone got is listed, in order, with the right
+// reason. For someone without a job, that's all of their choices.
+pub spec fn reasons_are_right(closure: Closure, outcomes: Outcomes) -> Bool {
+  every id, outcome in outcomes { is_explained(closure, outcomes, id, outcome) }
+}
+
+pub spec fn is_explained(
+  closure: Closure,
+  outcomes: Outcomes,
+  id: EmployeeId,
+  outcome: Outcome,
+) -> Bool {
+  opaque
+
+  employee = closure.employees.get(id) else return false
+  match outcome {
+    :stays(_) => true
+    :moves(move) => employee.choices.find(move.to) == move.passed_over.size
+      and every rank, passed in move.passed_over {
+        passed.position == employee.choices[rank]
+          and is_first_reason(closure, outcomes, id, passed)
+          and if passed.reason is :vacancy_first(_) { move.displaces is none }
+      }
+    :no_job(no_job) => employee.choices.size == no_job.passed_over.size
+      and every rank, passed in no_job.passed_over {
+        passed.position == employee.choices[rank]
+          and is_first_reason(closure, outcomes, id, passed)
+          and passed.reason is not :vacancy_first(_)
+      }
+  }
+}
+
+// The reason is the first that applied on their turn, and anyone whom it names held the job then.
+pub spec fn is_first_reason(
+  closure: Closure,
+  outcomes: Outcomes,
+  id: EmployeeId,
+  passed: PassedOver,
+) -> Bool {
+  opaque
+
+  closure.employees.get(id) is some(employee)
+    and terms.is_first_obstacle(closure, employee, passed.position, passed.reason)
+    and if terms.named_holder(passed.reason) is some(holder) {
+      held_on_turn(closure, outcomes, id, passed.position, holder)
+    }
+}
+
+// When this person's turn came, the holder had moved to the job, or had it from the start and still
+// did.
+pub spec fn held_on_turn(
+  closure: Closure,
+  outcomes: Outcomes,
+  id: EmployeeId,
+  job: PositionId,
+  holder: EmployeeId,
+) -> Bool {
+  if taken_earlier(closure, outcomes, id, job) {
+    goes_before(closure, holder, id)
+      and outcomes.get(holder) is some(:moves(move))
+      and move.to == job
+  } else {
+    closure.employees.get(holder) is some(colleague) and colleague.position == job
   }
 }

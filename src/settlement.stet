@@ -103,6 +103,8 @@ pub fn settle(closure: Closure) -> Settlement {
     guarantees.everyone_gets_their_best_choice(closure, result.outcomes)
   }
 
+  claim if succeeds { guarantees.reasons_are_right(closure, result.outcomes) }
+
   var holders = closure.check(), outcomes = Outcomes()
   order = by_seniority(closure)
   for turn, id in order {
@@ -114,13 +116,16 @@ pub fn settle(closure: Closure) -> Settlement {
     invariant obstacles_last(closure, holders, outcomes)
     invariant guarantees.seniors_are_listed_first(closure, outcomes)
     invariant guarantees.everyone_gets_their_best_choice(closure, outcomes)
+    invariant guarantees.reasons_are_right(closure, outcomes)
 
     outcome = take_turn(closure, holders, id)
     proof turn_gives_best_left(closure, holders, outcomes, id, outcome)
+    proof turn_is_explained(closure, holders, outcomes, id, outcome)
     spec earlier = outcomes
     if outcome is :moves(move) { holders[move.to] = id }
     outcomes[id] = outcome
     proof best_choices_last(closure, earlier, outcomes, id)
+    proof reasons_last(closure, earlier, outcomes, id)
   }
 
   Settlement { outcomes }
@@ -142,6 +147,7 @@ fn take_turn(closure: Closure, holders: Holders, id: EmployeeId) -> Outcome {
     and choice.is_ready(closure, holders, closure.employees[id])
   proved require holders.has(closure.employees[id].position)
   claim is_turn(closure, holders, id, result)
+  claim explains_turn(closure, holders, id, result)
 
   employee = closure.employees[id]
   from = employee.position

@@ -1,5 +1,6 @@
 // The staff agreement's terms, as the claims use them. None of this runs, and none of it calls the
 // code that it's used to judge.
+import ./choice { Obstacle }
 import ./closure { Closure, DepotId, Employee, EmployeeId, PositionId }
 
 pub spec fn distance(closure: Closure, from: DepotId, to: DepotId) -> Int? {
@@ -62,4 +63,43 @@ pub spec fn goes_before(closure: Closure, first: EmployeeId, second: EmployeeId)
   closure.employees.get(first) is some(a)
     and closure.employees.get(second) is some(b)
     and (a.service_date < b.service_date or (a.service_date == b.service_date and first < second))
+}
+
+// The reason is true, and none applies that comes before it. Whether a holder that it names really
+// holds the job, and whether there's a vacancy, depend on the turn and are left to the caller.
+pub spec fn is_first_obstacle(
+  closure: Closure,
+  employee: Employee,
+  job: PositionId,
+  reason: Obstacle,
+) -> Bool {
+  wanted = closure.positions.get(job) else return false
+  held = closure.positions.get(employee.position) else return false
+  first_missing = wanted.requires.find_where(needed => not employee.qualifications.has(needed))
+  match reason {
+    :depot_closing => wanted.depot == closure.closing_depot
+    :lacks_qualification(name) =>
+      remains(closure, job) and first_missing is some(at) and wanted.requires[at] == name
+    :too_far(km) => remains(closure, job)
+      and first_missing is none
+      and distance(closure, held.depot, wanted.depot) == km
+      and employee.travel_limit_km is some(limit)
+      and km > limit
+    :holder_protected(holder) => suits(closure, employee, job)
+      and closure.employees.get(holder) is some(colleague)
+      and colleague.is_protected
+    :holder_not_junior(holder) => suits(closure, employee, job)
+      and closure.employees.get(holder) is some(colleague)
+      and not colleague.is_protected
+      and colleague.service_date <= employee.service_date
+    :vacancy_first(holder) =>
+      suits(closure, employee, job) and may_displace(closure, employee, holder)
+  }
+}
+
+pub spec fn named_holder(reason: Obstacle) -> EmployeeId? {
+  match reason {
+    :depot_closing | :lacks_qualification(_) | :too_far(_) => none
+    :holder_protected(holder) | :holder_not_junior(holder) | :vacancy_first(holder) => holder
+  }
 }

@@ -70,3 +70,22 @@ spec fn is_turn(closure: Closure, holders: Holders, id: EmployeeId, outcome: Out
       and every job in employee.choices { not choice.is_available(closure, holders, employee, job) }
   }
 }
+
+// The reasons that `take_turn` gives.
+spec fn explains_turn(
+  closure: Closure,
+  holders: Holders,
+  id: EmployeeId,
+  outcome: Outcome,
+) -> Bool {
+  opaque
+
+  employee = closure.employees.get(id) else return false
+  match outcome {
+    :stays(_) => true
+    :moves(move) => employee.choices.find(move.to) == move.passed_over.size
+      and choice.explains(closure, holders, employee, move.to, move.passed_over)
+    :no_job(no_job) => employee.choices.size == no_job.passed_over.size
+      and choice.explains(closure, holders, employee, none, no_job.passed_over)
+  }
+}

@@ -88,3 +88,81 @@ proof fn best_choices_last(closure: Closure, before: Outcomes, after: Outcomes, 
     best_choice_lasts(closure, before, after, id, other, theirs)
   }
 }
+
+proof fn reason_is_first(
+  closure: Closure,
+  holders: Holders,
+  outcomes: Outcomes,
+  id: EmployeeId,
+  passed: PassedOver,
+) {
+  require is_next(closure, outcomes, id), holders_agree(closure, holders, outcomes)
+  require guarantees.losses_are_fair(closure, outcomes)
+  claim if choice.is_reason(
+    closure,
+    holders,
+    closure.employees[id],
+    passed.position,
+    passed.reason,
+  ) {
+    guarantees.is_first_reason(closure, outcomes, id, passed)
+  }
+}
+
+proof fn turn_is_explained(
+  closure: Closure,
+  holders: Holders,
+  outcomes: Outcomes,
+  id: EmployeeId,
+  outcome: Outcome,
+) {
+  require is_next(closure, outcomes, id), holders_agree(closure, holders, outcomes)
+  require guarantees.losses_are_fair(closure, outcomes), is_turn(closure, holders, id, outcome)
+  require explains_turn(closure, holders, id, outcome)
+  claim guarantees.is_explained(closure, outcomes, id, outcome)
+
+  prove every passed: PassedOver {
+    if choice.is_reason(closure, holders, closure.employees[id], passed.position, passed.reason) {
+      guarantees.is_first_reason(closure, outcomes, id, passed)
+    }
+  } by {
+    reason_is_first(closure, holders, outcomes, id, passed)
+  }
+}
+
+proof fn explanation_lasts(
+  closure: Closure,
+  before: Outcomes,
+  after: Outcomes,
+  id: EmployeeId,
+  other: EmployeeId,
+  theirs: Outcome,
+) {
+  require is_next(closure, before, id),
+    adds_outcome(before, after, id),
+    not goes_before(closure, id, other)
+  require guarantees.is_explained(closure, before, other, theirs)
+  claim guarantees.is_explained(closure, after, other, theirs)
+
+  prove every job: PositionId {
+    guarantees.taken_earlier(closure, before, other, job)
+      == guarantees.taken_earlier(closure, after, other, job)
+  }
+
+  prove every passed: PassedOver {
+    if guarantees.is_first_reason(closure, before, other, passed) {
+      guarantees.is_first_reason(closure, after, other, passed)
+    }
+  }
+}
+
+proof fn reasons_last(closure: Closure, before: Outcomes, after: Outcomes, id: EmployeeId) {
+  require is_next(closure, before, id), adds_outcome(before, after, id)
+  require guarantees.reasons_are_right(closure, before),
+    guarantees.is_explained(closure, before, id, after[id])
+  claim guarantees.reasons_are_right(closure, after)
+
+  prove every other, theirs in after { guarantees.is_explained(closure, after, other, theirs) } by {
+    explanation_lasts(closure, before, after, id, other, theirs)
+  }
+}
