@@ -1,10 +1,11 @@
 // Settles everyone's claim. This is the library's entry point.
-part proofs/settlement, proofs/turns
+part proofs/settlement, proofs/turns, proofs/chains
 
 import json { Json }
 import ./choice { Holders, PassedOver }
 import ./closure { Closure, EmployeeId, Pay, PositionId }
 import ./guarantees { Outcomes, found_no_vacancy, holds, is_fair_loss, no_junior_took_vacancy }
+import ./links
 import ./terms { goes_before, may_displace, remains, suits }
 
 pub type Outcome = stays(Stay) | moves(Move) | no_job(NoJob)
@@ -27,6 +28,7 @@ pub Outcome is Json { tag = :member("outcome") }
 
 // The outcomes are in order of seniority.
 pub type Settlement { pub readonly outcomes: Map<EmployeeId, Outcome> }
+  claim links.are_sound(@outcomes)
 
 // Returns the position that they hold afterwards.
 pub fn Outcome.job(self) -> PositionId? {
@@ -52,30 +54,58 @@ pub fn Outcome.displaces(self) -> EmployeeId? {
 // Returns a chain for each person at the closing depot, in order of seniority. It begins with them,
 // and each person in it displaced the next. Everyone who lost their job is in exactly one.
 pub fn Settlement.chains(self) -> List<List<EmployeeId>> {
+  claim never panics
+  claim terminates
+  claim every chain in result { links.is_full_chain(@outcomes, chain) }
+
   var chains = List<List<EmployeeId>>()
   for id, outcome in @outcomes {
     if outcome is :stays(_) or outcome.displaced_by() is not none { continue }
-    chains.push(@follow(id, link => link.displaces()))
+    chains.push(@chain_from(id))
   }
 
   chains
 }
 
+fn Settlement.chain_from(self, first: EmployeeId) -> List<EmployeeId> {
+  proved require links.lost_job(@outcomes, first) and links.displacer(@outcomes, first) is none
+  claim links.is_full_chain(@outcomes, result) and result[0] == first
+
+  var chain: List<EmployeeId> = [first]
+  while @outcomes[chain[chain.size - 1]].displaces() is some(junior) {
+    invariant links.is_chain(@outcomes, chain) and chain[0] == first
+    invariant chain.size <= links.turn_of(@outcomes, chain[chain.size - 1]) + 1
+    decreases @outcomes.size - chain.size
+
+    chain.push(junior)
+  }
+
+  chain
+}
+
 // Returns the start of a chain, as far as this employee. For one who stays, that's only themselves.
 // Returns none if there's no such employee.
 pub fn Settlement.chain_behind(self, id: EmployeeId) -> List<EmployeeId>? {
-  if not @outcomes.has(id) { return none }
-  @follow(id, link => link.displaced_by()).reversed()
-}
+  claim never panics
+  claim terminates
+  claim (result is not none) == @outcomes.has(id)
+  claim if result is some(chain) {
+    links.is_chain(@outcomes, chain) and chain[chain.size - 1] == id
+  }
 
-fn Settlement.follow(
-  self,
-  first: EmployeeId,
-  next: fn(Outcome) -> EmployeeId?,
-) -> List<EmployeeId> {
-  var chain: List<EmployeeId> = [first]
-  while next(@outcomes[chain[chain.size - 1]]) is some(id) { chain.push(id) }
-  chain
+  if not @outcomes.has(id) { return none }
+
+  var trail: List<EmployeeId> = [id]
+  while @outcomes[trail[trail.size - 1]].displaced_by() is some(senior) {
+    invariant trail.size > 0 and trail[0] == id and every link in trail { @outcomes.has(link) }
+    invariant every at in 1..trail.size { links.displacer(@outcomes, trail[at - 1]) == trail[at] }
+    invariant trail.size + links.turn_of(@outcomes, trail[trail.size - 1]) <= @outcomes.size
+    decreases @outcomes.size - trail.size
+
+    trail.push(senior)
+  }
+
+  trail.reversed()
 }
 
 // Fails with a closure.Mistake if the facts don't make sense together.
@@ -128,6 +158,7 @@ pub fn settle(closure: Closure) -> Settlement {
     proof reasons_last(closure, earlier, outcomes, id)
   }
 
+  proof links_are_sound(closure, holders, outcomes)
   Settlement { outcomes }
 }
 
