@@ -47,3 +47,31 @@ pub spec fn is_full_chain(outcomes: Outcomes, chain: [EmployeeId]) -> Bool {
     and lost_job(outcomes, chain[0])
     and displaced(outcomes, chain[chain.size - 1]) is none
 }
+
+pub spec fn cover_every_loss(outcomes: Outcomes, chains: [List<EmployeeId>]) -> Bool {
+  every id, _ in outcomes {
+    lost_job(outcomes, id) == any chain in chains { chain.has(id) }
+  }
+}
+
+pub spec fn repeat_nobody(chains: [List<EmployeeId>]) -> Bool {
+  every a, first in chains {
+    every b, second in chains {
+      every i, one in first {
+        every j, other in second {
+          if one == other { a == b and i == j }
+        }
+      }
+    }
+  }
+}
+
+pub spec fn are_in_order(outcomes: Outcomes, chains: [List<EmployeeId>]) -> Bool {
+  every later, chain in chains {
+    every earlier in 0..later {
+      chains[earlier].first() is some(senior)
+        and chain.first() is some(junior)
+        and turn_of(outcomes, senior) < turn_of(outcomes, junior)
+    }
+  }
+}

@@ -57,18 +57,35 @@ pub fn Settlement.chains(self) -> List<List<EmployeeId>> {
   claim never panics
   claim terminates
   claim every chain in result { links.is_full_chain(@outcomes, chain) }
+  claim links.cover_every_loss(@outcomes, result)
+  claim links.repeat_nobody(result)
+  claim links.are_in_order(@outcomes, result)
 
   var chains = List<List<EmployeeId>>()
   for id, outcome in @outcomes {
+    invariant every chain in chains {
+      links.is_full_chain(@outcomes, chain) and not _rest.has(chain[0])
+    }
+
+    invariant every other, _ in @outcomes {
+      if starts_chain(@outcomes, other) and not _rest.has(other) {
+        any chain in chains { chain[0] == other }
+      }
+    }
+
+    invariant links.are_in_order(@outcomes, chains)
+
     if outcome is :stays(_) or outcome.displaced_by() is not none { continue }
     chains.push(@chain_from(id))
   }
 
+  proof losses_are_covered(@outcomes, chains)
+  proof nobody_is_repeated(@outcomes, chains)
   chains
 }
 
 fn Settlement.chain_from(self, first: EmployeeId) -> List<EmployeeId> {
-  proved require links.lost_job(@outcomes, first) and links.displacer(@outcomes, first) is none
+  proved require starts_chain(@outcomes, first)
   claim links.is_full_chain(@outcomes, result) and result[0] == first
 
   var chain: List<EmployeeId> = [first]
