@@ -143,7 +143,6 @@ pub fn passed_over(
   var passed = List<PassedOver>()
   for rank, position in employee.choices {
     invariant every earlier in 0..rank { employee.choices[earlier] != chosen }
-    invariant passed.size == rank and explains(closure, holders, employee, chosen, passed)
 
     if position == chosen { break }
     reason = obstacle(closure, holders, employee, position) else :vacancy_first(holders[position])

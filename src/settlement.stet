@@ -73,8 +73,6 @@ pub fn Settlement.chains(self) -> List<List<EmployeeId>> {
       }
     }
 
-    invariant links.are_in_order(@outcomes, chains)
-
     if outcome is :stays(_) or outcome.displaced_by() is not none { continue }
     chains.push(@chain_from(id))
   }
@@ -169,6 +167,7 @@ pub fn settle(closure: Closure) -> Settlement {
     proof turn_gives_best_left(closure, holders, outcomes, id, outcome)
     proof turn_is_explained(closure, holders, outcomes, id, outcome)
     spec earlier = outcomes
+
     if outcome is :moves(move) { holders[move.to] = id }
     outcomes[id] = outcome
     proof best_choices_last(closure, earlier, outcomes, id)

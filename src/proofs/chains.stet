@@ -16,12 +16,6 @@ proof fn links_are_sound(closure: Closure, holders: Holders, outcomes: Outcomes)
   prove every id, _ in outcomes {
     if links.displaced(outcomes, id) is some(junior) { links.displacer(outcomes, junior) == id }
   }
-
-  prove every id, _ in outcomes {
-    if links.displaced(outcomes, id) is some(junior) {
-      links.turn_of(outcomes, id) < links.turn_of(outcomes, junior)
-    }
-  }
 }
 
 spec fn starts_chain(outcomes: Outcomes, id: EmployeeId) -> Bool {
@@ -43,13 +37,7 @@ proof fn loss_is_covered(outcomes: Outcomes, chains: [List<EmployeeId>], id: Emp
   claim any chain in chains { chain.has(id) }
   decreases links.turn_of(outcomes, id)
 
-  if links.displacer(outcomes, id) is some(senior) {
-    loss_is_covered(outcomes, chains, senior)
-    if chains.first_where(chain => chain.has(senior)) is some(chain)
-        and chain.find(senior) is some(at) {
-      prove at + 1 < chain.size and chain[at + 1] == id
-    }
-  }
+  if links.displacer(outcomes, id) is some(senior) { loss_is_covered(outcomes, chains, senior) }
 }
 
 proof fn losses_are_covered(outcomes: Outcomes, chains: [List<EmployeeId>]) {

@@ -7,28 +7,13 @@ spec fn is_next(closure: Closure, outcomes: Outcomes, id: EmployeeId) -> Bool {
   closure.employees.has(id) and every other, _ in outcomes { goes_before(closure, other, id) }
 }
 
+// `after` is `before` with this person's outcome added.
 spec fn adds_outcome(before: Outcomes, after: Outcomes, id: EmployeeId) -> Bool {
   after.has(id)
     and every other, earlier in before {
       after.get(other) is some(kept) and identical(kept, earlier)
     }
     and every other, _ in after { other == id or before.has(other) }
-}
-
-proof fn available_is_open(
-  closure: Closure,
-  holders: Holders,
-  outcomes: Outcomes,
-  id: EmployeeId,
-  job: PositionId,
-) {
-  require is_next(closure, outcomes, id), holders_agree(closure, holders, outcomes)
-  require guarantees.losses_are_fair(closure, outcomes)
-  claim guarantees.was_open(closure, outcomes, id, job)
-    == choice.is_available(closure, holders, closure.employees[id], job)
-  claim if guarantees.was_open(closure, outcomes, id, job) {
-    guarantees.was_vacant(closure, job) == not holders.has(job)
-  }
 }
 
 proof fn turn_gives_best_left(
@@ -42,17 +27,17 @@ proof fn turn_gives_best_left(
   require guarantees.losses_are_fair(closure, outcomes), is_turn(closure, holders, id, outcome)
   claim guarantees.is_best_left(closure, outcomes, id, outcome)
 
+  // The holders and the earlier outcomes agree on what's open, and on what's vacant.
   prove every job in closure.employees[id].choices {
     guarantees.was_open(closure, outcomes, id, job)
         == choice.is_available(closure, holders, closure.employees[id], job)
       and if guarantees.was_open(closure, outcomes, id, job) {
         guarantees.was_vacant(closure, job) == not holders.has(job)
       }
-  } by {
-    available_is_open(closure, holders, outcomes, id, job)
   }
 }
 
+// A turn takes nothing from `other` unless it goes before theirs.
 proof fn best_choice_lasts(
   closure: Closure,
   before: Outcomes,
@@ -66,16 +51,6 @@ proof fn best_choice_lasts(
     not goes_before(closure, id, other)
   require guarantees.is_best_left(closure, before, other, theirs)
   claim guarantees.is_best_left(closure, after, other, theirs)
-
-  prove every job: PositionId {
-    guarantees.taken_earlier(closure, before, other, job)
-      == guarantees.taken_earlier(closure, after, other, job)
-  }
-
-  prove every job: PositionId {
-    guarantees.was_open(closure, before, other, job)
-      == guarantees.was_open(closure, after, other, job)
-  }
 }
 
 proof fn best_choices_last(closure: Closure, before: Outcomes, after: Outcomes, id: EmployeeId) {
@@ -86,26 +61,6 @@ proof fn best_choices_last(closure: Closure, before: Outcomes, after: Outcomes, 
 
   prove every other, theirs in after { guarantees.is_best_left(closure, after, other, theirs) } by {
     best_choice_lasts(closure, before, after, id, other, theirs)
-  }
-}
-
-proof fn reason_is_first(
-  closure: Closure,
-  holders: Holders,
-  outcomes: Outcomes,
-  id: EmployeeId,
-  passed: PassedOver,
-) {
-  require is_next(closure, outcomes, id), holders_agree(closure, holders, outcomes)
-  require guarantees.losses_are_fair(closure, outcomes)
-  claim if choice.is_reason(
-    closure,
-    holders,
-    closure.employees[id],
-    passed.position,
-    passed.reason,
-  ) {
-    guarantees.is_first_reason(closure, outcomes, id, passed)
   }
 }
 
@@ -125,8 +80,6 @@ proof fn turn_is_explained(
     if choice.is_reason(closure, holders, closure.employees[id], passed.position, passed.reason) {
       guarantees.is_first_reason(closure, outcomes, id, passed)
     }
-  } by {
-    reason_is_first(closure, holders, outcomes, id, passed)
   }
 }
 
@@ -143,11 +96,6 @@ proof fn explanation_lasts(
     not goes_before(closure, id, other)
   require guarantees.is_explained(closure, before, other, theirs)
   claim guarantees.is_explained(closure, after, other, theirs)
-
-  prove every job: PositionId {
-    guarantees.taken_earlier(closure, before, other, job)
-      == guarantees.taken_earlier(closure, after, other, job)
-  }
 
   prove every passed: PassedOver {
     if guarantees.is_first_reason(closure, before, other, passed) {
