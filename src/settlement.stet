@@ -32,6 +32,8 @@ pub type Settlement { pub readonly outcomes: Map<EmployeeId, Outcome> }
 
 // Returns the position that they hold afterwards.
 pub fn Outcome.job(self) -> PositionId? {
+  claim if result is some(position) { holds(self, position) } else { self is :no_job(_) }
+
   match self {
     :stays(stay) => stay.position
     :moves(move) => move.to
