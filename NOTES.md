@@ -17,6 +17,9 @@ The spec is a short brief, so each of these was decided here. Check them against
 5. Nobody is moved to a job that they didn't choose, aren't qualified for or can't travel to.
 6. Nobody displaces a colleague when a vacancy would have suited them.
 7. Nobody who moves is paid less than before.
+8. Turns go by seniority, and each gives the best choice that's left: the highest-ranked suitable vacancy, or else the highest-ranked suitable job whose holder may be displaced.
+9. Each choice above the one that someone got has a reason, which was true on their turn.
+10. The chain behind an outcome has every displacement that led to it, and everyone who lost their job is in exactly one chain.
 
 ## Other rules
 - A person accepts a job only if it's among their choices and within their travel limit. A vacancy that they didn't list is never given to them.

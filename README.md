@@ -74,7 +74,18 @@ These are proved of `settle`, for every closure. The claims are worded in src/gu
 - If someone has no job, every job that suits them ends up with a holder who's protected or isn't junior to them. So none stays vacant.
 - If someone displaces a colleague, no vacancy that would have suited them stays open or goes to a junior.
 - Pay plus protected pay is exactly the higher of the old and the new position's pay.
+- Turns go by service date, and between equal dates by id. The outcomes are listed in that order.
+- Whoever loses their job gets the best choice that earlier turns have left: their highest-ranked suitable vacancy, or else the highest-ranked suitable job whose holder they may displace. They have no job only if there's neither. So a choice that's better by that rule never stays open or goes to a later turn.
+- Every choice above the one that they got, or every choice if they got none, is listed in order with a reason. It's the first in NOTES.md's order that applied on their turn. A qualification that it names is the first that they lack, a distance is the one that the closure gives, and a colleague held that job at the time.
 
-It's also proved that each turn gives the highest-ranked choice available at that moment, with vacancies first, and that turns go in order of service date.
+These are proved of `chains` and `chain_behind`, for every settlement. The claims are worded in src/links.stet.
 
-Only tested: the order among equal dates, the lists of chains, the reasons for passing over a choice, reading the JSON, the reports and the command. The tests compare jobs, pay and chains with a separate, slow model on thousands of generated closures, and run the built program on a chain of 100,000 people.
+- Both always end without a panic, given enough memory.
+- `chain_behind` answers for every employee, and for nobody else. Its chain runs from someone whom nobody displaced to that employee, and each person in it displaced the next.
+- `chains` has one chain for each person at the closing depot, in order of seniority, and each goes on until someone displaces nobody. Everyone who lost their job appears exactly once, and nobody else does.
+
+The proofs begin at a `Closure` and stop at a `Settlement` and its chains. They assume the standard library's claims, as for maps and sorting. They show that the code follows the rules as NOTES.md reads them, and not that the staff agreement means the same.
+
+Checked at run time: no pay, distance or travel limit is negative, and every date is real.
+
+Only tested: reading the JSON, which mistake a refusal names, the text and JSON reports, `--explain`, and the command with its exit codes. The tests compare jobs, pay, reasons and chains with a separate, slow model on thousands of generated closures, and the reports on hundreds. They also run the built program on a chain of 100,000 people.
