@@ -37,6 +37,18 @@ test "someone who keeps their job doesn't move to one that they prefer" {
   expect jobs(closure_of(["n1", "n2"], [("ann", worker("n1", 2001, ["n2"]))])) == "ann:n1"
 }
 
+test "a choice at the closing depot is passed over, even with no distance to it" {
+  var sample = closure_of(
+    ["s1", "n1", "n2"],
+    [("ann", worker("s1", 2001, ["n1"])), ("bob", worker("n1", 2002, ["s1", "n2"]))],
+  )
+  sample.depots["south"] = closure.Depot {}
+  sample.employees["bob"].travel_limit_km = 10
+  expect jobs(sample) == "ann:n1 bob:n2"
+  :moves(move) = settle(sample).outcomes["bob"] else panic("n2 is vacant")
+  expect move.passed_over == [PassedOver { position: "s1", reason: :depot_closing }]
+}
+
 test "a displaced senior gets a vacancy before a junior from the closing depot" {
   sample = closure_of(
     ["s1", "s2", "n1", "n2"],
