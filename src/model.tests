@@ -271,3 +271,34 @@ test "each report is the model's, in full" (seed: u64) { expect_same_reports(ran
 test "each report is the model's on fixed closures" {
   for seed in 0..500 { expect_same_reports(random_closure(u64(seed))) }
 }
+
+// Returns each person's job afterwards, or none if the closure is refused.
+fn jobs_unless_refused(sample: Closure) -> List<(EmployeeId, PositionId?)>? {
+  settled = settle(sample) catch _ { return none }
+  settled.outcomes.map((id, outcome) => (id, outcome.job()))
+}
+
+// Takes out each choice that's repeated or at the closing depot.
+fn without_idle_choices(sample: Closure) -> Closure {
+  var tidied = sample
+  for _, edit employee in tidied.employees {
+    employee.choices =
+      Set.of(employee.choices).keys().filter(wanted => sample.positions[wanted].depot != "south")
+  }
+
+  tidied
+}
+
+test "a choice that can't count changes no job and causes no refusal, whatever distances are missing" {
+  var settled = 0, refused = 0
+  for seed in 0..2000 {
+    var sample = random_closure(u64(seed)), rng = random.new(u64(seed))
+    for _, edit depot in sample.depots { depot.km_to.retain((_, _) => rng.below(2) == 0) }
+
+    jobs = jobs_unless_refused(sample)
+    expect jobs == jobs_unless_refused(without_idle_choices(sample))
+    if jobs is none { refused += 1 } else { settled += 1 }
+  }
+
+  expect settled > 200 and refused > 200
+}

@@ -10,12 +10,14 @@ pub spec fn distance(closure: Closure, from: DepotId, to: DepotId) -> Int? {
   none
 }
 
-// Every position that they name exists, and their travel limit can be applied to each choice.
+// Every position that they name exists, and their travel limit can be applied to each choice that
+// remains.
 pub spec fn is_complete(closure: Closure, employee: Employee) -> Bool {
   closure.positions.get(employee.position) is some(held) and every choice in employee.choices {
     closure.positions.get(choice) is some(wanted)
-      and (employee.travel_limit_km is none
-        or distance(closure, held.depot, wanted.depot) is not none)
+      and if employee.travel_limit_km is not none and remains(closure, choice) {
+        distance(closure, held.depot, wanted.depot) is not none
+      }
   }
 }
 
