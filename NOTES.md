@@ -29,5 +29,6 @@ The spec is a short brief, so each of these was decided here. Check them against
 - If a distance is given in both directions, the one from the person's present depot counts.
 - Qualifications are checked only for a move. Nobody loses the job that they hold for lack of one.
 - A choice that's repeated, or that's at the closing depot, isn't a mistake. It's passed over like any other.
+- Someone with a travel limit needs a distance for each choice that isn't at the closing depot, even one that they aren't qualified for.
 - A reason for passing over a choice describes that person's turn, and is the first that applies of: the closing depot, a qualification, distance, a protected holder, a holder who isn't junior, and a vacancy coming first.
 - If someone lacks several qualifications, the reason names the one that the position lists first.

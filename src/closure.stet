@@ -123,6 +123,7 @@ fn Closure.check_employee(self, id: EmployeeId, employee: Employee) {
   held = @positions.get(employee.position) else fail Mistake.unknown_position(id, employee.position)
   for choice in employee.choices {
     wanted = @positions.get(choice) else fail Mistake.unknown_position(id, choice)
+    if wanted.depot == @closing_depot { continue }  // Nobody can go there, however near it is.
     if employee.travel_limit_km is not none and @km_between(held.depot, wanted.depot) is none {
       fail Mistake.unknown_distance(id, held.depot, wanted.depot)
     }
