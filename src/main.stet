@@ -35,15 +35,18 @@ fn render(settled: Settlement, options: Options) -> Text {
     else fail Failure.bad_input("the employee {id} isn't listed")
 }
 
+fn print(output: Str) {
+  io.with_stdout(add => add(output)) catch e {
+    fail Failure.write_failed("the output is incomplete: {e.text()}")
+  }
+}
+
 fn run(options: Options) {
   settled = settlement.settle(read_closure(options.file)) catch closure.Mistake(mistake) {
     fail Failure.bad_input("{mistake}")
   }
 
-  output = render(settled, options)
-  io.with_stdout(add => add(output)) catch e {
-    fail Failure.write_failed("the output is incomplete: {e.text()}")
-  }
+  print(render(settled, options))
 }
 
 // Prints the message on standard error, with any control characters escaped, and returns the code.
@@ -51,15 +54,22 @@ fn report_error(exit_code: u8, message: Str) -> u8 {
   io.report(exit_code, "depot-jobs: {system.unquoted_line(message)}")
 }
 
+fn report_failure(failure: Failure) -> u8 {
+  match failure {
+    :bad_input(message) => report_error(1, message)
+    :read_failed(message) => report_error(2, message)
+    :write_failed(message) => report_error(3, message)
+  }
+}
+
 fn main() -> u8 {
-  options = cli.read<Options>("depot-jobs") catch e { return cli.report(e) }
-  run(options) catch failure {
-    return match failure {
-      :bad_input(message) => report_error(1, message)
-      :read_failed(message) => report_error(2, message)
-      :write_failed(message) => report_error(3, message)
-    }
+  // The help is printed here, so that losing it is reported like any other output.
+  options = cli.read<Options>("depot-jobs", prints_help: false) catch e {
+    if e.reason is not :help { return cli.report(e) }
+    print(e.help.map(line => "{line}\n").join("")) catch failure { return report_failure(failure) }
+    return 0
   }
 
+  run(options) catch failure { return report_failure(failure) }
   0
 }
