@@ -1,11 +1,8 @@
 // The command: reads a closure as JSON, settles it and prints the result.
 import cli
+import depot_jobs { Closure, EmployeeId, Mistake, Settlement }
 import io
-import json
 import system
-import ./closure { Closure, EmployeeId }
-import ./report
-import ./settlement { Settlement }
 
 // Settles employees' claims to the remaining jobs when a depot closes.
 data Options {
@@ -21,17 +18,16 @@ type Failure = bad_input(Text) | read_failed(Text) | write_failed(Text)
 fn read_closure(file: cli.FileOrDash?) -> Closure {
   input = io.reader_or_stdin(file?.path()).read_all() catch e { fail Failure.read_failed("{e}") }
 
-  // Strict, so that a misspelled "is_protected" or a repeated id can't pass unnoticed.
-  json.decode_strict<Closure>(input) catch e {
+  depot_jobs.read_json(input) catch e {
     // The error's own text hides ids, which the user needs to find the mistake.
     fail Failure.bad_input(if e.path.is_empty() { "{e.reason}" } else { "{e.path}: {e.reason}" })
   }
 }
 
 fn render(settled: Settlement, options: Options) -> Text {
-  if options.json { return report.as_json(settled) }
-  id = options.explain else return report.text(settled)
-  report.explain(settled, EmployeeId(id))
+  if options.json { return depot_jobs.json_report(settled) }
+  id = options.explain else return depot_jobs.text_report(settled)
+  depot_jobs.explain(settled, EmployeeId(id))
     else fail Failure.bad_input("the employee {id} isn't listed")
 }
 
@@ -42,7 +38,7 @@ fn print(output: Str) {
 }
 
 fn run(options: Options) {
-  settled = settlement.settle(read_closure(options.file)) catch closure.Mistake(mistake) {
+  settled = depot_jobs.settle(read_closure(options.file)) catch Mistake(mistake) {
     fail Failure.bad_input("{mistake}")
   }
 
