@@ -44,17 +44,17 @@ It refuses an unknown field, a repeated id, a depot or position that isn't liste
 
 ## The library
 
-Build a `Closure` (src/closure.stet), or read one from JSON, and call `settle` (src/settlement.stet). It does no input or output, and fails with a `Mistake` if the facts don't fit together. src/report.stet writes a result as text or JSON. From a file in src/:
+Add it to a project with `stet add DIR grocer/depot_jobs`, where DIR is this folder. depot_jobs.stet has all that it offers.
+
+Build a `Closure`, or read one with `read_json`, and call `settle`. It does no input or output, and fails with a `Mistake` if the facts don't fit together. `text_report`, `json_report` and `explain` give what the command prints. Don't read a closure with `json.decode`, which skips a misspelled field such as `is_protectd`.
 
 ```stet
-import json
-import ./closure { Closure }
-import ./settlement
+import grocer/depot_jobs
 
-const input: [u8] = embed "../examples/south.json"
+const input: [u8] = embed "south.json"
 
 fn main() {
-  settled = settlement.settle(json.decode_strict<Closure>(input))
+  settled = depot_jobs.settle(depot_jobs.read_json(input))
   for id, outcome in settled.outcomes {
     if outcome is :moves(move) { Console.print("{id}: {move.to}, plus {move.protected_pay}") }
   }

@@ -70,7 +70,7 @@ fn Closure.km_one_way(self, from: DepotId, to: DepotId) -> Km? {
 }
 
 // Fails with the first Mistake that it finds. Otherwise returns who holds each filled position.
-pub fn Closure.check(self) -> Map<PositionId, EmployeeId> {
+pub fn Closure.check(self) -> Map<PositionId, EmployeeId> fails Mistake {
   claim succeeds == terms.is_sound(self)
   claim if succeeds {
     every id, employee in @employees { result.get(employee.position) == id }
