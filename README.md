@@ -21,7 +21,7 @@ The last one prints:
         Can't have east-loader: it needs the qualification forklift.
         Takes north-picker from eva, at 520.00 plus protected pay of 135.50.
 
-With no file, it reads standard input. It exits with 0 once it has settled, even if someone has no job, 1 for a mistake in the input, 2 for a wrong option or a file that can't be read, and 3 if output was lost.
+With no file, it reads standard input. It exits with 0 once it has settled, even if someone has no job, 1 for a mistake in the input, 2 for a wrong option or a file that can't be read, and 3 if output was lost. If the reader of a pipe goes away, it exits with 141.
 
 The input is one JSON object, like examples/south.json. It has the id of the `closing_depot`, and three objects that are keyed by id:
 
@@ -38,7 +38,7 @@ The input is one JSON object, like examples/south.json. It has the id of the `cl
 | | `travel_limit_km` | The farthest that they'll go from their present depot | no limit |
 | | `is_protected` | Nobody may displace them | `false` |
 
-It refuses an unknown field, a repeated id, a depot or position that isn't listed, a position with two holders, and a missing distance that a travel limit needs.
+It refuses an unknown field, a repeated id, a depot or position that isn't listed, a position with two holders, and a missing distance from someone with a travel limit to one of their choices, unless that's at the closing depot.
 
 `--json` prints `outcomes`, keyed by employee, and `chains`, in which each person displaced the next. An `outcome` is `stays`, `moves` or `no_job`, with the fields of `Stay`, `Move` or `NoJob` in src/settlement.stet. A field that's none is left out.
 
@@ -84,8 +84,8 @@ These are proved of `chains` and `chain_behind`, for every settlement. The claim
 - `chain_behind` answers for every employee, and for nobody else. Its chain runs from someone whom nobody displaced to that employee, and each person in it displaced the next.
 - `chains` has one chain for each person at the closing depot, in order of seniority, and each goes on until someone displaces nobody. Everyone who lost their job appears exactly once, and nobody else does.
 
-The proofs begin at a `Closure` and stop at a `Settlement` and its chains. They assume the standard library's claims, as for maps and sorting. They show that the code follows the rules as NOTES.md reads them, and not that the staff agreement means the same.
+The proofs begin at a `Closure` and stop at a `Settlement` and its chains. They assume the standard library's claims, as for maps and sorting, not all of which are proved. They show that the code follows the rules as NOTES.md reads them, and not that the staff agreement means the same.
 
 Checked at run time: no pay, distance or travel limit is negative, and every date is real.
 
-Only tested: reading the JSON, which mistake a refusal names, the text and JSON reports, `--explain`, and the command with its exit codes. The tests compare jobs, pay, reasons and chains with a separate, slow model on thousands of generated closures, and the reports on hundreds. They also run the built program on a chain of 100,000 people.
+Only tested: reading the JSON, which mistake a refusal names, the text and JSON reports, `--explain`, and the command with its exit codes. The tests compare jobs, pay, reasons and chains with a separate, slow model on thousands of generated closures, and the reports on hundreds. They also run the built program on a chain of 100,000 people, and the example above in a project of its own.
