@@ -8,6 +8,8 @@ import ./src/report
 import ./src/settlement
 import ./src/terms
 
+pub type KindAtDepot = closure.KindAtDepot
+
 // What goes in.
 pub type Closure = closure.Closure
 pub type Depot = closure.Depot
@@ -16,6 +18,7 @@ pub type Employee = closure.Employee
 pub type DepotId = closure.DepotId
 pub type PositionId = closure.PositionId
 pub type EmployeeId = closure.EmployeeId
+pub type Kind = closure.Kind
 pub type Km = closure.Km
 pub type Money = closure.Money
 pub type Pay = closure.Pay

@@ -6,6 +6,7 @@ import ./terms
 pub type DepotId = distinct Text
 pub type PositionId = distinct Text
 pub type EmployeeId = distinct Text
+pub type Kind = distinct Text
 
 pub type Km = Int where it >= 0
 pub type Money = Decimal(2)
@@ -16,7 +17,13 @@ pub type Pay = Money where it >= 0
 pub data Depot { km_to: Map<DepotId, Km> = Map() }
 
 // One job for one person. It's a vacancy if no employee holds it.
-pub data Position { depot: DepotId, pay: Pay, requires: List<Text> = [] }
+pub data Position { depot: DepotId, pay: Pay, requires: List<Text> = [], kind: Kind? = none }
+
+// Stands for every position of one kind at one depot.
+pub data KindAtDepot { depot: DepotId, kind: Kind }
+
+// The positions that each kind has at each depot.
+pub type Kinds = Map<KindAtDepot, List<PositionId>>
 
 pub data Employee {
   position: PositionId,
@@ -67,6 +74,18 @@ pub fn Closure.km_between(self, from: DepotId, to: DepotId) -> Km? {
 fn Closure.km_one_way(self, from: DepotId, to: DepotId) -> Km? {
   depot = try @depots.get(from)
   depot.km_to.get(to)
+}
+
+pub fn Closure.kinds(self) -> Kinds {
+  claim terms.lists_its_kinds(self, result)
+
+  var kinds = Kinds()
+  for id, position in @positions {
+    kind = position.kind else continue
+    kinds.get_or_insert(KindAtDepot { depot: position.depot, kind }, []).push(id)
+  }
+
+  kinds
 }
 
 // Fails with the first Mistake that it finds. Otherwise returns who holds each filled position.

@@ -46,3 +46,11 @@ test "a distance is needed only by someone with a travel limit" {
   sample.employees["ann"].travel_limit_km = 50
   expect sample.check() fails Mistake.unknown_distance("ann", "south", "north")
 }
+
+test "positions are grouped by their depot and their exact kind" {
+  var sample = closure_of(["n1", "n2", "n3", "n4", "e1"], [])
+  for id in ["n1", "n3", "e1"] { sample.positions[PositionId(id)].kind = "driver" }
+  sample.positions["n2"].kind = "Driver"
+  expect sample.kinds().map((wanted, jobs) => "{wanted.kind} at {wanted.depot}: {jobs}")
+    == [`driver at north: ["n1", "n3"]`, `Driver at north: ["n2"]`, `driver at east: ["e1"]`]
+}

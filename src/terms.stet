@@ -1,13 +1,31 @@
 // The staff agreement's terms, as the claims use them. None of this runs, and none of it calls the
 // code that it's used to judge.
 import ./choice { Obstacle }
-import ./closure { Closure, DepotId, Employee, EmployeeId, PositionId }
+import ./closure { Closure, DepotId, Employee, EmployeeId, KindAtDepot, Kinds, PositionId }
 
 pub spec fn distance(closure: Closure, from: DepotId, to: DepotId) -> Int? {
   if from == to { return 0 }
   if closure.depots.get(from) is some(start) and start.km_to.get(to) is some(km) { return km }
   if closure.depots.get(to) is some(end) and end.km_to.get(from) is some(km) { return km }
   none
+}
+
+pub spec fn is_of_kind(closure: Closure, job: PositionId, wanted: KindAtDepot) -> Bool {
+  closure.positions.get(job) is some(position)
+    and position.depot == wanted.depot
+    and position.kind == wanted.kind
+}
+
+// Each kind that exists at a depot is listed with all of its positions, and nothing else is.
+pub spec fn lists_its_kinds(closure: Closure, kinds: Kinds) -> Bool {
+  every wanted, jobs in kinds {
+    jobs.size > 0 and every job in jobs { is_of_kind(closure, job, wanted) }
+  }
+    and every job, position in closure.positions {
+      if position.kind is some(kind) {
+        kinds.get(KindAtDepot { depot: position.depot, kind }) is some(jobs) and jobs.has(job)
+      }
+    }
 }
 
 // Every position that they name exists, and their travel limit can be applied to each choice that
