@@ -18,8 +18,11 @@ pub data PassedOver { position: PositionId, reason: Obstacle }
 
 // What a checked closure gives each turn.
 pub spec fn is_ready(closure: Closure, holders: Holders, employee: Employee) -> Bool {
-  terms.is_complete(closure, employee)
-    and every _, holder in holders { closure.employees.has(holder) }
+  terms.is_complete(closure, employee) and are_employees(closure, holders)
+}
+
+spec fn are_employees(closure: Closure, holders: Holders) -> Bool {
+  every _, holder in holders { closure.employees.has(holder) }
 }
 
 // The job suits them, and it's either vacant or held by someone whom they may displace.
@@ -152,13 +155,80 @@ pub fn passed_over(
   passed
 }
 
+// A position, and why they'd pass it over. Only a vacancy that suits them has no reason.
+data Prospect { position: PositionId, reason: Obstacle? }
+
+// Returns the one position that stands for a kind on this turn. If they can have any of its jobs,
+// it's the one that they'd take, and otherwise it's the one whose reason they're given.
+fn closest(
+  closure: Closure,
+  holders: Holders,
+  employee: Employee,
+  jobs: [PositionId],
+) -> PositionId {
+  proved require are_employees(closure, holders) and jobs.size > 0
+  proved require every job in jobs { terms.can_judge(closure, employee, job) }
+
+  var best = prospect(closure, holders, employee, jobs[0])
+  for job in jobs[1..] {
+    next = prospect(closure, holders, employee, job)
+    if next.is_closer_than(best, closure) { best = next }
+  }
+
+  best.position
+}
+
+fn prospect(closure: Closure, holders: Holders, employee: Employee, job: PositionId) -> Prospect {
+  proved require are_employees(closure, holders) and terms.can_judge(closure, employee, job)
+
+  reason = obstacle(closure, holders, employee, job)
+    else holders.get(job).map(holder => Obstacle.vacancy_first(holder))
+  Prospect { position: job, reason }
+}
+
+fn Prospect.is_closer_than(self, other: Prospect, closure: Closure) -> Bool {
+  if @stage() != other.stage() { return @stage() > other.stage() }
+  if @holder() is some(ours) and other.holder() is some(theirs) {
+    return (closure.employees[ours].service_date, ours)
+      > (closure.employees[theirs].service_date, theirs)
+  }
+
+  if @reason is none {
+    (pay, other_pay) = (closure.positions[@position].pay, closure.positions[other.position].pay)
+    if pay != other_pay { return pay > other_pay }
+  }
+
+  @position < other.position
+}
+
+// Returns how many of the tests for a job it passes, in the order that they're made.
+fn Prospect.stage(self) -> Int {
+  match @reason {
+    some(:depot_closing) => 0
+    some(:lacks_qualification(_)) => 1
+    some(:too_far(_)) => 2
+    some(:holder_protected(_)) => 3
+    some(:holder_not_junior(_)) => 4
+    some(:vacancy_first(_)) => 5
+    none => 6
+  }
+}
+
+// Returns the holder that its reason names.
+fn Prospect.holder(self) -> read EmployeeId? {
+  match try @reason {
+    :depot_closing | :lacks_qualification(_) | :too_far(_) => none
+    :holder_protected(holder) | :holder_not_junior(holder) | :vacancy_first(holder) => holder
+  }
+}
+
 fn obstacle(
   closure: Closure,
   holders: Holders,
   employee: Employee,
   choice: PositionId,
 ) -> Obstacle? {
-  proved require is_ready(closure, holders, employee) and employee.choices.has(choice)
+  proved require are_employees(closure, holders) and terms.can_judge(closure, employee, choice)
   claim (result is none) == is_available(closure, holders, employee, choice)
   claim if result is some(reason) {
     is_reason(closure, holders, employee, choice, reason) and reason is not :vacancy_first(_)
@@ -175,7 +245,7 @@ fn obstacle(
 
 // Returns what rules the job out for this person, whoever holds it.
 fn job_obstacle(closure: Closure, employee: Employee, choice: PositionId) -> Obstacle? {
-  proved require terms.is_complete(closure, employee) and employee.choices.has(choice)
+  proved require terms.can_judge(closure, employee, choice)
   claim (result is none) == suits(closure, employee, choice)
   claim if result is some(reason) {
     terms.is_first_obstacle(closure, employee, choice, reason)

@@ -127,3 +127,54 @@ test "a repeated choice is explained each time, until the one that's given" {
   expect anns_reasons(anns_turn(["n1", "n1", "n3", "n1", "n3"])).map(passed => passed.position)
     == [PositionId("n1"), PositionId("n1")]
 }
+
+// Returns the closest of these positions, which can't depend on their order.
+fn anns_closest(sample: Closure, jobs: [Str]) -> PositionId {
+  ids = jobs.map(job => PositionId(job))
+  ann = sample.employees["ann"]
+  found = closest(sample, sample.check(), ann, ids)
+  expect closest(sample, sample.check(), ann, ids.reversed()) == found
+  found
+}
+
+test "the closest position is the one whose reason comes latest, and a vacancy beats them all" {
+  var sample = anns_turn([])
+  sample.positions["n6"].requires = ["van"]
+  sample.employees["ann"].travel_limit_km = 79
+  sample.employees["pup"].is_protected = true
+  farthest_first = ["s2", "n6", "e1", "n4", "n1", "n3", "n5"]
+  last = each(0..7)
+  expect anns_closest(sample, farthest_first[..last + 1]) == PositionId(farthest_first[last])
+}
+
+test "the closest vacancy is the best paid, and then the first by id as text" {
+  var sample = closure_of(["s1", "n9", "n10", "n8"], [("ann", worker("s1", 2005))])
+  expect anns_closest(sample, ["n9", "n10", "n8"]) == "n10"
+
+  sample.positions["n9"].pay = 100.01
+  expect anns_closest(sample, ["n9", "n10", "n8"]) == "n9"
+}
+
+test "the closest holder is the most junior, and then the last by id, whatever the job pays" {
+  // Ann may displace them all, or isn't senior to any, or they're all protected.
+  (since, is_protected) = each((2000, false), (2020, false), (2000, true))
+  var sample = closure_of(
+    ["s1", "n1", "n2", "n3"],
+    [
+      ("ann", worker("s1", since)),
+      ("E10", worker("n1", 2011)),
+      ("E9", worker("n2", 2011)),
+      ("zed", worker("n3", 2010)),
+    ],
+  )
+  sample.positions["n2"].pay = 1
+  for _, edit employee in sample.employees { employee.is_protected = is_protected }
+  expect anns_closest(sample, ["n1", "n2", "n3"]) == "n2"
+}
+
+test "between jobs that don't suit them, neither pay nor the holder counts" {
+  var sample = anns_turn([])
+  for _, edit position in sample.positions { position.requires = ["van"] }
+  sample.positions["n5"].pay = 900
+  expect anns_closest(sample, ["n4", "n3", "n5"]) == "n3"
+}

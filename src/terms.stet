@@ -31,12 +31,17 @@ pub spec fn lists_its_kinds(closure: Closure, kinds: Kinds) -> Bool {
 // Every position that they name exists, and their travel limit can be applied to each choice that
 // remains.
 pub spec fn is_complete(closure: Closure, employee: Employee) -> Bool {
-  closure.positions.get(employee.position) is some(held) and every choice in employee.choices {
-    closure.positions.get(choice) is some(wanted)
-      and if employee.travel_limit_km is not none and remains(closure, choice) {
-        distance(closure, held.depot, wanted.depot) is not none
-      }
-  }
+  closure.positions.has(employee.position)
+    and every choice in employee.choices { can_judge(closure, employee, choice) }
+}
+
+// The job exists, and if it remains, their travel limit can be applied to it.
+pub spec fn can_judge(closure: Closure, employee: Employee, job: PositionId) -> Bool {
+  closure.positions.get(employee.position) is some(held)
+    and closure.positions.get(job) is some(wanted)
+    and if employee.travel_limit_km is not none and remains(closure, job) {
+      distance(closure, held.depot, wanted.depot) is not none
+    }
 }
 
 pub spec fn lists_its_depots(closure: Closure) -> Bool {
