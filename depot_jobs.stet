@@ -15,6 +15,7 @@ pub type Closure = closure.Closure
 pub type Depot = closure.Depot
 pub type Position = closure.Position
 pub type Employee = closure.Employee
+pub type Choice = closure.Choice
 pub type DepotId = closure.DepotId
 pub type PositionId = closure.PositionId
 pub type EmployeeId = closure.EmployeeId

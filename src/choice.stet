@@ -1,5 +1,5 @@
 // One person's turn: which of their choices they can have, and which one they get.
-import ./closure { Closure, Employee, EmployeeId, Km, PositionId }
+import ./closure { Choice, Closure, Employee, EmployeeId, KindAtDepot, Kinds, Km, PositionId }
 import ./terms { may_displace, suits }
 
 // Who holds each filled position, at some point in the settlement.
@@ -14,7 +14,11 @@ pub type Obstacle =
   | holder_not_junior(EmployeeId)
   | vacancy_first(EmployeeId)  // They could displace this holder, but a vacancy suits them.
 
-pub data PassedOver { position: PositionId, reason: Obstacle }
+pub data PassedOver {
+  position: PositionId,  // For a kind, this is its closest position.
+  reason: Obstacle,
+  choice: KindAtDepot? = none,  // This is none if they chose the position by its id.
+}
 
 // What a checked closure gives each turn.
 pub spec fn is_ready(closure: Closure, holders: Holders, employee: Employee) -> Bool {
@@ -23,6 +27,39 @@ pub spec fn is_ready(closure: Closure, holders: Holders, employee: Employee) -> 
 
 spec fn are_employees(closure: Closure, holders: Holders) -> Bool {
   every _, holder in holders { closure.employees.has(holder) }
+}
+
+// There's one job for each of their choices, in order.
+spec fn is_shortlist(closure: Closure, employee: Employee, jobs: [PositionId]) -> Bool {
+  jobs.size == employee.choices.size and every rank, job in jobs {
+    terms.covers(closure, employee.choices[rank], job) and terms.can_judge(closure, employee, job)
+  }
+}
+
+// No available job among their choices beats this one, which they get through this choice. A
+// vacancy beats a filled job, and otherwise rank decides.
+pub spec fn is_best_job(
+  closure: Closure,
+  holders: Holders,
+  employee: Employee,
+  choice: Choice,
+  job: PositionId,
+) -> Bool {
+  terms.covers(closure, choice, job)
+    and is_available(closure, holders, employee, job)
+    and employee.choices.find(choice) is some(rank)
+    and every other_rank, other_choice in employee.choices {
+      every other, _ in closure.positions {
+        if terms.covers(closure, other_choice, other)
+            and is_available(closure, holders, employee, other) {
+          if holders.has(job) == holders.has(other) {
+            rank <= other_rank
+          } else {
+            holders.has(other)
+          }
+        }
+      }
+    }
 }
 
 // The job suits them, and it's either vacant or held by someone whom they may displace.
@@ -36,16 +73,17 @@ pub spec fn is_available(
     and if holders.get(job) is some(holder) { may_displace(closure, employee, holder) }
 }
 
-// No other available choice beats this one. A vacancy beats a filled job, and otherwise rank
-// decides.
-pub spec fn is_best_choice(
+// No other available job on the shortlist beats this one. A vacancy beats a filled job, and
+// otherwise rank decides.
+spec fn is_best_choice(
   closure: Closure,
   holders: Holders,
   employee: Employee,
+  jobs: [PositionId],
   job: PositionId,
 ) -> Bool {
-  is_available(closure, holders, employee, job) and any rank, listed in employee.choices {
-    listed == job and every other_rank, other in employee.choices {
+  is_available(closure, holders, employee, job) and any rank, listed in jobs {
+    listed == job and every other_rank, other in jobs {
       if is_available(closure, holders, employee, other) {
         if holders.has(job) == holders.has(other) { rank <= other_rank } else { holders.has(other) }
       }
@@ -58,11 +96,12 @@ spec fn is_entitlement(
   closure: Closure,
   holders: Holders,
   employee: Employee,
+  jobs: [PositionId],
   chosen: PositionId?,
 ) -> Bool {
   match chosen {
-    some(job) => is_best_choice(closure, holders, employee, job)
-    none => every job in employee.choices { not is_available(closure, holders, employee, job) }
+    some(job) => is_best_choice(closure, holders, employee, jobs, job)
+    none => every job in jobs { not is_available(closure, holders, employee, job) }
   }
 }
 
@@ -89,29 +128,51 @@ pub spec fn explains(
   passed_over: [PassedOver],
 ) -> Bool {
   every rank, passed in passed_over {
-    employee.choices.get(rank) == passed.position
+    employee.choices.get(rank) == terms.choice_for(passed.position, passed.choice)
       and is_reason(closure, holders, employee, passed.position, passed.reason)
       and if passed.reason is :vacancy_first(_) { chosen is some(job) and not holders.has(job) }
   }
 }
 
-// Returns the best suitable vacancy, or else the best job that they may take from its holder.
-pub fn choose(closure: Closure, holders: Holders, employee: Employee) -> PositionId? {
-  proved require is_ready(closure, holders, employee)
-  claim is_entitlement(closure, holders, employee, result)
+// Returns the position that each of their choices comes down to on this turn.
+pub fn shortlist(
+  closure: Closure,
+  kinds: Kinds,
+  holders: Holders,
+  employee: Employee,
+) -> List<PositionId> {
+  proved require is_ready(closure, holders, employee) and terms.lists_its_kinds(closure, kinds)
+  claim is_shortlist(closure, employee, result)
+
+  employee.choices.map(choice => match choice {
+    :position(job) => job
+    :kind(wanted) => closest(closure, holders, employee, kinds[wanted])
+  })
+}
+
+// Returns the shortlist's best suitable vacancy, or else its best job that they may take from the
+// holder.
+pub fn choose(
+  closure: Closure,
+  holders: Holders,
+  employee: Employee,
+  jobs: [PositionId],
+) -> PositionId? {
+  proved require are_employees(closure, holders) and is_shortlist(closure, employee, jobs)
+  claim is_entitlement(closure, holders, employee, jobs, result)
 
   var to_take: PositionId? = none
   spec var take_rank = 0
-  for rank, choice in employee.choices {
+  for rank, choice in jobs {
     invariant every earlier in 0..rank {
-      if is_available(closure, holders, employee, employee.choices[earlier]) {
-        holders.has(employee.choices[earlier]) and to_take is not none and take_rank <= earlier
+      if is_available(closure, holders, employee, jobs[earlier]) {
+        holders.has(jobs[earlier]) and to_take is not none and take_rank <= earlier
       }
     }
 
     invariant if to_take is some(job) {
       0 <= take_rank < rank
-        and employee.choices[take_rank] == job
+        and jobs[take_rank] == job
         and is_available(closure, holders, employee, job)
     }
 
@@ -132,24 +193,21 @@ pub fn passed_over(
   closure: Closure,
   holders: Holders,
   employee: Employee,
+  jobs: [PositionId],
   chosen: PositionId?,
 ) -> List<PassedOver> {
-  proved require is_ready(closure, holders, employee)
-  proved require is_entitlement(closure, holders, employee, chosen)
+  proved require are_employees(closure, holders) and is_shortlist(closure, employee, jobs)
+  proved require is_entitlement(closure, holders, employee, jobs, chosen)
   claim explains(closure, holders, employee, chosen, result)
-  claim if chosen is some(job) {
-    employee.choices.find(job) == result.size
-  } else {
-    employee.choices.size == result.size
-  }
+  claim if chosen is some(job) { jobs.find(job) == result.size } else { jobs.size == result.size }
 
   var passed = List<PassedOver>()
-  for rank, position in employee.choices {
-    invariant every earlier in 0..rank { employee.choices[earlier] != chosen }
+  for rank, position in jobs {
+    invariant every earlier in 0..rank { jobs[earlier] != chosen }
 
     if position == chosen { break }
     reason = obstacle(closure, holders, employee, position) else :vacancy_first(holders[position])
-    passed.push(PassedOver { position, reason })
+    passed.push(PassedOver { position, reason, choice: employee.choices[rank].as_kind() })
   }
 
   passed

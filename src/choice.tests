@@ -15,8 +15,12 @@ fn anns_turn(choices: [Str]) -> Closure {
   )
 }
 
+fn anns_shortlist(sample: Closure) -> List<PositionId> {
+  shortlist(sample, sample.kinds(), sample.check(), sample.employees["ann"])
+}
+
 fn anns_job(sample: Closure) -> PositionId? {
-  choose(sample, sample.check(), sample.employees["ann"])
+  choose(sample, sample.check(), sample.employees["ann"], anns_shortlist(sample))
 }
 
 fn anns_obstacle(sample: Closure, choice: PositionId) -> Obstacle? {
@@ -66,7 +70,13 @@ test "a job exactly at the travel limit is within it" {
 }
 
 fn anns_reasons(sample: Closure) -> List<PassedOver> {
-  passed_over(sample, sample.check(), sample.employees["ann"], anns_job(sample))
+  passed_over(
+    sample,
+    sample.check(),
+    sample.employees["ann"],
+    anns_shortlist(sample),
+    anns_job(sample),
+  )
 }
 
 test "each choice above the one given has a reason, and none below it" {

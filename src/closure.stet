@@ -25,13 +25,22 @@ pub data KindAtDepot { depot: DepotId, kind: Kind }
 // The positions that each kind has at each depot.
 pub type Kinds = Map<KindAtDepot, List<PositionId>>
 
+// One position, or all those of a kind at one rank.
+pub type Choice = position(PositionId) | kind(KindAtDepot)
+
+pub Choice is Json { tag = :untagged }
+
+pub fn Choice.as_kind(self) -> KindAtDepot? {
+  if self is :kind(wanted) { wanted } else { none }
+}
+
 pub data Employee {
   position: PositionId,
   service_date: time.Date,  // The earlier date is the more senior.
   qualifications: List<Text> = [],
   travel_limit_km: Km? = none,  // With none, any distance will do.
   is_protected: Bool = false,
-  choices: List<PositionId>,  // Best first. It has no default, since an empty list can cost a job.
+  choices: List<Choice>,  // Best first. It has no default, since an empty list can cost a job.
 }
 
 pub data Closure {
@@ -47,6 +56,7 @@ pub Closure is Json
 pub type Mistake =
   | unknown_depot(DepotId)
   | unknown_position(employee: EmployeeId, position: PositionId)
+  | unknown_kind(employee: EmployeeId, wanted: KindAtDepot)
   | two_holders(position: PositionId, first: EmployeeId, second: EmployeeId)
   | unknown_distance(employee: EmployeeId, from: DepotId, to: DepotId)
 
@@ -56,6 +66,8 @@ pub Mistake is Shown {
       :unknown_depot(depot) => "the depot {depot} isn't listed"
       :unknown_position(employee, position) =>
         "{employee} names the position {position}, which isn't listed"
+      :unknown_kind(employee, wanted) =>
+        "{employee} chooses {wanted.kind} at {wanted.depot}, but there's no such position"
       :two_holders(position, first, second) => "{first} and {second} both hold {position}"
       :unknown_distance(employee, from, to) =>
         "{employee} has a travel limit, but there's no distance from {from} to {to}"
@@ -100,6 +112,7 @@ pub fn Closure.check(self) -> Map<PositionId, EmployeeId> fails Mistake {
 
   @check_depots()
 
+  kinds = @kinds()
   var holders = Map<PositionId, EmployeeId>()
   for id, employee in @employees {
     invariant every position, holder in holders {
@@ -111,7 +124,7 @@ pub fn Closure.check(self) -> Map<PositionId, EmployeeId> fails Mistake {
         or (holders.get(colleague.position) == other and terms.is_complete(self, colleague))
     }
 
-    @check_employee(id, employee)
+    @check_employee(kinds, id, employee)
     if holders.get(employee.position) is some(first) {
       fail Mistake.two_holders(employee.position, first, id)
     }
@@ -136,15 +149,27 @@ fn Closure.check_depot(self, depot: DepotId) {
   if not @depots.has(depot) { fail Mistake.unknown_depot(depot) }
 }
 
-fn Closure.check_employee(self, id: EmployeeId, employee: Employee) {
+fn Closure.check_employee(self, kinds: Kinds, id: EmployeeId, employee: Employee) {
+  proved require terms.lists_its_kinds(self, kinds)
   claim succeeds == terms.is_complete(self, employee)
 
   held = @positions.get(employee.position) else fail Mistake.unknown_position(id, employee.position)
   for choice in employee.choices {
-    wanted = @positions.get(choice) else fail Mistake.unknown_position(id, choice)
-    if wanted.depot == @closing_depot { continue }  // Nobody can go there, however near it is.
-    if employee.travel_limit_km is not none and @km_between(held.depot, wanted.depot) is none {
-      fail Mistake.unknown_distance(id, held.depot, wanted.depot)
+    depot = @depot_of(kinds, id, choice)
+    if depot == @closing_depot { continue }  // Nobody can go there, however near it is.
+    if employee.travel_limit_km is not none and @km_between(held.depot, depot) is none {
+      fail Mistake.unknown_distance(id, held.depot, depot)
+    }
+  }
+}
+
+// Fails if the choice matches no position.
+fn Closure.depot_of(self, kinds: Kinds, id: EmployeeId, choice: Choice) -> read DepotId {
+  match choice {
+    :position(job) => (@positions.get(job) else fail Mistake.unknown_position(id, job)).depot
+    :kind(wanted) => {
+      if not kinds.has(wanted) { fail Mistake.unknown_kind(id, wanted) }
+      wanted.depot
     }
   }
 }

@@ -1,4 +1,4 @@
-import ./samples { closure_of, job, three_depots, worker }
+import ./samples { closure_of, job, kind_at, three_depots, worker }
 
 test "a distance counts both ways, unless the way back has its own" {
   var sample = three_depots()
@@ -53,4 +53,24 @@ test "positions are grouped by their depot and their exact kind" {
   sample.positions["n2"].kind = "Driver"
   expect sample.kinds().map((wanted, jobs) => "{wanted.kind} at {wanted.depot}: {jobs}")
     == [`driver at north: ["n1", "n3"]`, `Driver at north: ["n2"]`, `driver at east: ["e1"]`]
+}
+
+test "a chosen kind has to match a position, even for someone who keeps their job" {
+  (kind, depot) =
+    each(("Driver", "north"), ("driver", "east"), ("driver", "south"), ("driver", "west"))
+  ann = worker(each("s1", "n1"), 2001, ["driver at north", "{kind} at {depot}"])
+  var sample = closure_of(["s1", "n1"], [("ann", ann)])
+  sample.positions["n1"].kind = "driver"
+  expect sample.check() fails Mistake.unknown_kind("ann", kind_at(kind, depot))
+}
+
+test "a kind needs a distance, unless it's at the closing depot" {
+  var sample = closure_of(["s1", "n1", "e1"], [("ann", worker("n1", 2001, ["driver at south"]))])
+  for _, edit position in sample.positions { position.kind = "driver" }
+  for _, edit depot in sample.depots { depot.km_to.clear() }
+  sample.employees["ann"].travel_limit_km = 50
+  expect sample.check().size == 1
+
+  sample.employees["ann"].choices.push(:kind(kind_at("driver", "east")))
+  expect sample.check() fails Mistake.unknown_distance("ann", "north", "east")
 }

@@ -3,7 +3,7 @@
 import ./choice { PassedOver }
 import ./closure { Closure, Employee, EmployeeId, PositionId }
 import ./settlement { Move, Outcome }
-import ./terms { goes_before, may_displace, remains, suits }
+import ./terms { choice_for, chose, covers, goes_before, may_displace, remains, suits }
 
 pub type Outcomes = Map<EmployeeId, Outcome>
 
@@ -81,7 +81,7 @@ pub spec fn moves_are_proper(closure: Closure, outcomes: Outcomes) -> Bool {
 pub spec fn is_proper_move(closure: Closure, employee: Employee, move: Move) -> Bool {
   before = closure.positions.get(employee.position) else return false
   after = closure.positions.get(move.to) else return false
-  employee.choices.has(move.to)
+  chose(closure, employee, move.to)
     and suits(closure, employee, move.to)
     and move.pay == after.pay
     and move.pay + move.protected_pay == max(before.pay, after.pay)
@@ -96,10 +96,10 @@ pub spec fn is_proper_move(closure: Closure, employee: Employee, move: Move) -> 
 pub spec fn the_jobless_had_no_option(closure: Closure, outcomes: Outcomes) -> Bool {
   every id, employee in closure.employees {
     if outcomes.get(id) is some(:no_job(_)) {
-      every choice in employee.choices {
-        if suits(closure, employee, choice) {
+      every job, _ in closure.positions {
+        if chose(closure, employee, job) and suits(closure, employee, job) {
           any holder, outcome in outcomes {
-            holds(outcome, choice) and not may_displace(closure, employee, holder)
+            holds(outcome, job) and not may_displace(closure, employee, holder)
           }
         }
       }
@@ -112,10 +112,10 @@ pub spec fn the_jobless_had_no_option(closure: Closure, outcomes: Outcomes) -> B
 pub spec fn vacancies_come_first(closure: Closure, outcomes: Outcomes) -> Bool {
   every id, employee in closure.employees {
     if outcomes.get(id) is some(outcome) and found_no_vacancy(outcome) {
-      every choice in employee.choices {
-        if suits(closure, employee, choice) {
-          any _, other in outcomes { holds(other, choice) }
-            and no_junior_took_vacancy(closure, outcomes, employee, choice)
+      every job, _ in closure.positions {
+        if chose(closure, employee, job) and suits(closure, employee, job) {
+          any _, other in outcomes { holds(other, job) }
+            and no_junior_took_vacancy(closure, outcomes, employee, job)
         }
       }
     }
@@ -157,18 +157,23 @@ pub spec fn is_best_left(
   employee = closure.employees.get(id) else return false
   match outcome {
     :stays(_) => true
-    :moves(move) => employee.choices.find(move.to) is some(rank)
+    :moves(move) => employee.choices.find(choice_for(move.to, move.choice)) is some(rank)
+      and covers(closure, employee.choices[rank], move.to)
       and was_open(closure, outcomes, id, move.to)
-      and every other_rank, other in employee.choices {
-        if was_open(closure, outcomes, id, other) {
-          if was_vacant(closure, move.to) == was_vacant(closure, other) {
-            rank <= other_rank
-          } else {
-            was_vacant(closure, move.to)
+      and every other_rank, choice in employee.choices {
+        every other, _ in closure.positions {
+          if covers(closure, choice, other) and was_open(closure, outcomes, id, other) {
+            if was_vacant(closure, move.to) == was_vacant(closure, other) {
+              rank <= other_rank
+            } else {
+              was_vacant(closure, move.to)
+            }
           }
         }
       }
-    :no_job(_) => every job in employee.choices { not was_open(closure, outcomes, id, job) }
+    :no_job(_) => every job, _ in closure.positions {
+      if chose(closure, employee, job) { not was_open(closure, outcomes, id, job) }
+    }
   }
 }
 
@@ -223,15 +228,15 @@ pub spec fn is_explained(
   employee = closure.employees.get(id) else return false
   match outcome {
     :stays(_) => true
-    :moves(move) => employee.choices.find(move.to) == move.passed_over.size
+    :moves(move) => employee.choices.find(choice_for(move.to, move.choice)) == move.passed_over.size
       and every rank, passed in move.passed_over {
-        passed.position == employee.choices[rank]
+        choice_for(passed.position, passed.choice) == employee.choices[rank]
           and is_first_reason(closure, outcomes, id, passed)
           and if passed.reason is :vacancy_first(_) { move.displaces is none }
       }
     :no_job(no_job) => employee.choices.size == no_job.passed_over.size
       and every rank, passed in no_job.passed_over {
-        passed.position == employee.choices[rank]
+        choice_for(passed.position, passed.choice) == employee.choices[rank]
           and is_first_reason(closure, outcomes, id, passed)
           and passed.reason is not :vacancy_first(_)
       }

@@ -2,7 +2,7 @@
 import json { Json }
 import random
 import ./choice { Obstacle, PassedOver }
-import ./closure { Closure, Employee, EmployeeId, PositionId }
+import ./closure { Choice, Closure, Employee, EmployeeId, PositionId }
 import ./report
 import ./samples { job, three_depots, worker }
 import ./settlement { Outcome, settle }
@@ -24,7 +24,10 @@ fn random_closure(seed: u64) -> Closure {
     employee.qualifications = skills[1 + rng.below(4)]
     employee.is_protected = rng.below(6) == 0
     if rng.below(3) == 0 { employee.travel_limit_km = [0, 30, 60, 79][rng.below(4)] }
-    for _ in 0..rng.below(10) { employee.choices.push(PositionId("p{rng.below(size)}")) }
+    for _ in 0..rng.below(10) {
+      employee.choices.push(:position(PositionId("p{rng.below(size)}")))
+    }
+
     sample.employees[EmployeeId("e{rng.below(10)}-{n}")] = employee
   }
 
@@ -47,6 +50,15 @@ fn model_accepts(sample: Closure, employee: Employee, wanted: PositionId) -> Boo
   position.depot != "south"
     and Set.of(employee.qualifications).has_all(Set.of(position.requires))
     and km <= (employee.travel_limit_km else 1000)
+}
+
+// Returns every position that a choice accepts.
+fn model_jobs(sample: Closure, choice: Choice) -> List<PositionId> {
+  sample.positions.keys().filter(id => choice == :position(id))
+}
+
+fn model_all_jobs(sample: Closure, employee: Employee) -> List<PositionId> {
+  employee.choices.flat_map(choice => model_jobs(sample, choice))
 }
 
 data Model {
@@ -78,7 +90,8 @@ fn Model.reasons(self, sample: Closure, employee: Employee, wanted: PositionId) 
     reasons.push(:holder_not_junior(other))
   }
 
-  if employee.choices.any(job => model_accepts(sample, employee, job) and @holder(job) is none) {
+  if model_all_jobs(sample, employee)
+      .any(job => model_accepts(sample, employee, job) and @holder(job) is none) {
     reasons.push(:vacancy_first(other))
   }
 
@@ -88,7 +101,7 @@ fn Model.reasons(self, sample: Closure, employee: Employee, wanted: PositionId) 
 // Returns the first reason against each choice, as far as the first choice that has none.
 fn Model.explain(self, sample: Closure, employee: Employee) -> List<PassedOver> {
   var passed = List<PassedOver>()
-  for position in employee.choices {
+  for position in model_all_jobs(sample, employee) {
     reason = @reasons(sample, employee, position).first() else break
     passed.push(PassedOver { position, reason })
   }
@@ -111,7 +124,8 @@ fn model(sample: Closure) -> Model {
     id = waiting.remove(at)
     employee = sample.employees[id]
     state.passed_over[id] = state.explain(sample, employee)
-    options = employee.choices.filter(wanted => model_accepts(sample, employee, wanted))
+    options =
+      model_all_jobs(sample, employee).filter(wanted => model_accepts(sample, employee, wanted))
     if options.first_where(wanted => state.holder(wanted) is none) is some(vacancy) {
       state.jobs[id] = vacancy
       continue
@@ -282,8 +296,9 @@ fn jobs_unless_refused(sample: Closure) -> List<(EmployeeId, PositionId?)>? {
 fn without_idle_choices(sample: Closure) -> Closure {
   var tidied = sample
   for _, edit employee in tidied.employees {
-    employee.choices =
-      Set.of(employee.choices).keys().filter(wanted => sample.positions[wanted].depot != "south")
+    employee.choices = Set.of(employee.choices)
+      .keys()
+      .filter(choice => sample.positions[model_jobs(sample, choice)[0]].depot != "south")
   }
 
   tidied

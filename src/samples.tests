@@ -1,6 +1,9 @@
 // Short ways to write a closure in a test.
 import time
-import ./closure { Closure, Depot, DepotId, Employee, EmployeeId, Pay, Position, PositionId }
+import ./closure {
+  Choice, Closure, Depot, DepotId, Employee, EmployeeId, Kind, KindAtDepot, Pay, Position,
+  PositionId,
+}
 
 // South closes. North is 30 km from it, East is 80 km, and those two are 60 km apart.
 pub fn three_depots() -> Closure {
@@ -15,11 +18,21 @@ pub fn job(depot: Str, pay: Pay = 100, requires: [Str] = []) -> Position {
   Position { depot: DepotId(depot), pay, requires: requires.map(name => Text(name)) }
 }
 
+pub fn kind_at(kind: Str, depot: Str) -> KindAtDepot {
+  KindAtDepot { depot: DepotId(depot), kind: Kind(kind) }
+}
+
+// A choice is a position's id, or a kind such as "driver at north".
+fn choice_of(words: Str) -> Choice {
+  (kind, rest) = words.cut_text(" at ")
+  if rest is some(depot) { :kind(kind_at(kind, depot)) } else { :position(PositionId(words)) }
+}
+
 pub fn worker(position: Str, since: Int, choices: [Str] = []) -> Employee {
   Employee {
     position: PositionId(position),
     service_date: time.Date.of(since, 1, 1) else panic("a test gives a real year"),
-    choices: choices.map(choice => PositionId(choice)),
+    choices: choices.map(choice_of),
   }
 }
 

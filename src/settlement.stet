@@ -3,10 +3,10 @@ part proofs/settlement, proofs/turns, proofs/chains
 
 import json { Json }
 import ./choice { Holders, PassedOver }
-import ./closure { Closure, EmployeeId, Pay, PositionId }
+import ./closure { Closure, EmployeeId, KindAtDepot, Kinds, Pay, PositionId }
 import ./guarantees { Outcomes, found_no_vacancy, holds, is_fair_loss, no_junior_took_vacancy }
 import ./links
-import ./terms { goes_before, may_displace, remains, suits }
+import ./terms { choice_for, chose, goes_before, may_displace, remains, suits }
 
 pub type Outcome = stays(Stay) | moves(Move) | no_job(NoJob)
 
@@ -20,6 +20,7 @@ pub data Move {
   pay: Pay,                   // This is what the new position pays.
   protected_pay: Pay,         // This is paid on top, so that they earn no less than before.
   passed_over: List<PassedOver>,
+  choice: KindAtDepot? = none,  // This is none if they chose the position by its id.
 }
 
 pub data NoJob { from: PositionId, displaced_by: EmployeeId?, passed_over: List<PassedOver> }
@@ -153,6 +154,7 @@ pub fn settle(closure: Closure) -> Settlement {
   claim if succeeds { guarantees.reasons_are_right(closure, result.outcomes) }
 
   var holders = closure.check(), outcomes = Outcomes()
+  kinds = closure.kinds()
   order = by_seniority(closure)
   for turn, id in order {
     invariant every at, other in order { outcomes.has(other) == (at < turn) }
@@ -165,7 +167,7 @@ pub fn settle(closure: Closure) -> Settlement {
     invariant guarantees.everyone_gets_their_best_choice(closure, outcomes)
     invariant guarantees.reasons_are_right(closure, outcomes)
 
-    outcome = take_turn(closure, holders, id)
+    outcome = take_turn(closure, kinds, holders, id)
     proof turn_gives_best_left(closure, holders, outcomes, id, outcome)
     proof turn_is_explained(closure, holders, outcomes, id, outcome)
     spec earlier = outcomes
@@ -191,10 +193,11 @@ fn by_seniority(closure: Closure) -> List<EmployeeId> {
   closure.employees.keys().sorted_by(id => (closure.employees[id].service_date, id))
 }
 
-fn take_turn(closure: Closure, holders: Holders, id: EmployeeId) -> Outcome {
+fn take_turn(closure: Closure, kinds: Kinds, holders: Holders, id: EmployeeId) -> Outcome {
   proved require closure.employees.has(id)
     and choice.is_ready(closure, holders, closure.employees[id])
   proved require holders.has(closure.employees[id].position)
+  proved require terms.lists_its_kinds(closure, kinds)
   claim is_turn(closure, holders, id, result)
   claim explains_turn(closure, holders, id, result)
 
@@ -205,11 +208,13 @@ fn take_turn(closure: Closure, holders: Holders, id: EmployeeId) -> Outcome {
     return :stays(Stay { position: from })
   }
 
-  chosen = choice.choose(closure, holders, employee)
-  passed_over = choice.passed_over(closure, holders, employee, chosen)
+  jobs = choice.shortlist(closure, kinds, holders, employee)
+  chosen = choice.choose(closure, holders, employee, jobs)
+  passed_over = choice.passed_over(closure, holders, employee, jobs, chosen)
   to = chosen else return :no_job(NoJob { from, displaced_by, passed_over })
   pay = closure.positions[to].pay
   protected_pay = pay_shortfall(closure.positions[from].pay, pay)
+  kind = employee.choices[passed_over.size].as_kind()  // It's the first that wasn't passed over.
   :moves(Move {
     from,
     to,
@@ -218,6 +223,7 @@ fn take_turn(closure: Closure, holders: Holders, id: EmployeeId) -> Outcome {
     pay,
     protected_pay,
     passed_over,
+    choice: kind,
   })
 }
 

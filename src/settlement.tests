@@ -1,5 +1,5 @@
 import time
-import ./samples { closure_of, worker }
+import ./samples { closure_of, kind_at, worker }
 
 // Returns who holds what afterwards, as in "ann:n1 bob:-".
 fn jobs(sample: Closure) -> Text {
@@ -142,4 +142,34 @@ test "chains that take turns with each other are kept apart" {
   expect settled.chain_behind("cho") == [EmployeeId("ann"), EmployeeId("cho")]
   expect settled.chain_behind("fay") == [EmployeeId("fay")]
   expect settled.chain_behind("nobody") is none
+}
+
+test "a kind gives its vacancy, then its most junior holder's job, and then a reason" {
+  var sample = closure_of(
+    ["s1", "s2", "n1", "n2", "n3"],
+    [
+      ("ann", worker("s1", 2001, ["driver at north"])),
+      ("bob", worker("s2", 2002, ["driver at north"])),
+      ("cho", worker("n1", 2003)),
+      ("dev", worker("n2", 2004, ["driver at north"])),
+    ],
+  )
+  for _, edit position in sample.positions { position.kind = "driver" }
+  expect jobs(sample) == "ann:n3 bob:n2 cho:n1 dev:-"
+
+  outcomes = settle(sample).outcomes
+  drivers = kind_at("driver", "north")
+  expect outcomes["bob"] is :moves(move) and move.choice == drivers
+  expect outcomes["dev"] is :no_job(no_job)
+    and no_job.passed_over
+      == [PassedOver { position: "n1", reason: :holder_not_junior("cho"), choice: drivers }]
+}
+
+test "a job that's chosen both ways is won by the higher choice" {
+  by_id_first = each(true, false)
+  choices = if by_id_first { ["n1", "driver at north"] } else { ["driver at north", "n1"] }
+  var sample = closure_of(["s1", "n1"], [("ann", worker("s1", 2001, choices))])
+  sample.positions["n1"].kind = "driver"
+  :moves(move) = settle(sample).outcomes["ann"] else panic("n1 is vacant")
+  expect move.passed_over.is_empty() and (move.choice is none) == by_id_first
 }

@@ -1,7 +1,7 @@
 // The staff agreement's terms, as the claims use them. None of this runs, and none of it calls the
 // code that it's used to judge.
 import ./choice { Obstacle }
-import ./closure { Closure, DepotId, Employee, EmployeeId, KindAtDepot, Kinds, PositionId }
+import ./closure { Choice, Closure, DepotId, Employee, EmployeeId, KindAtDepot, Kinds, PositionId }
 
 pub spec fn distance(closure: Closure, from: DepotId, to: DepotId) -> Int? {
   if from == to { return 0 }
@@ -16,6 +16,23 @@ pub spec fn is_of_kind(closure: Closure, job: PositionId, wanted: KindAtDepot) -
     and position.kind == wanted.kind
 }
 
+// The choice names this job, or its kind and depot.
+pub spec fn covers(closure: Closure, choice: Choice, job: PositionId) -> Bool {
+  match choice {
+    :position(id) => id == job
+    :kind(wanted) => is_of_kind(closure, job, wanted)
+  }
+}
+
+pub spec fn chose(closure: Closure, employee: Employee, job: PositionId) -> Bool {
+  any choice in employee.choices { covers(closure, choice, job) }
+}
+
+// The choice that a move or a reason is for: the kind that it gives, or else its position.
+pub spec fn choice_for(job: PositionId, kind: KindAtDepot?) -> Choice {
+  if kind is some(wanted) { :kind(wanted) } else { :position(job) }
+}
+
 // Each kind that exists at a depot is listed with all of its positions, and nothing else is.
 pub spec fn lists_its_kinds(closure: Closure, kinds: Kinds) -> Bool {
   every wanted, jobs in kinds {
@@ -28,11 +45,15 @@ pub spec fn lists_its_kinds(closure: Closure, kinds: Kinds) -> Bool {
     }
 }
 
-// Every position that they name exists, and their travel limit can be applied to each choice that
-// remains.
+// The position that they hold exists, each choice matches some position, and their travel limit can
+// be applied to each of those that remains.
 pub spec fn is_complete(closure: Closure, employee: Employee) -> Bool {
-  closure.positions.has(employee.position)
-    and every choice in employee.choices { can_judge(closure, employee, choice) }
+  closure.positions.has(employee.position) and every choice in employee.choices {
+    any job, _ in closure.positions { covers(closure, choice, job) }
+      and every job, _ in closure.positions {
+        if covers(closure, choice, job) { can_judge(closure, employee, job) }
+      }
+  }
 }
 
 // The job exists, and if it remains, their travel limit can be applied to it.

@@ -37,8 +37,8 @@ spec fn holders_agree(closure: Closure, holders: Holders, outcomes: Outcomes) ->
 spec fn obstacles_last(closure: Closure, holders: Holders, outcomes: Outcomes) -> Bool {
   every id, employee in closure.employees {
     if outcomes.get(id) is some(outcome) and found_no_vacancy(outcome) {
-      every job in employee.choices {
-        if suits(closure, employee, job) {
+      every job, _ in closure.positions {
+        if chose(closure, employee, job) and suits(closure, employee, job) {
           holders.get(job) is some(holder)
             and (outcome is :moves(_) or not may_displace(closure, employee, holder))
             and no_junior_took_vacancy(closure, outcomes, employee, job)
@@ -59,7 +59,7 @@ spec fn is_turn(closure: Closure, holders: Holders, id: EmployeeId, outcome: Out
       and move.from == employee.position
       and (if holder == id { move.displaced_by is none } else { move.displaced_by == holder })
       and move.displaces == holders.get(move.to)
-      and choice.is_best_choice(closure, holders, employee, move.to)
+      and choice.is_best_job(closure, holders, employee, choice_for(move.to, move.choice), move.to)
       and closure.positions.get(move.from) is some(before)
       and closure.positions.get(move.to) is some(after)
       and move.pay == after.pay
@@ -67,7 +67,11 @@ spec fn is_turn(closure: Closure, holders: Holders, id: EmployeeId, outcome: Out
     :no_job(no_job) => not keeps_job
       and no_job.from == employee.position
       and (if holder == id { no_job.displaced_by is none } else { no_job.displaced_by == holder })
-      and every job in employee.choices { not choice.is_available(closure, holders, employee, job) }
+      and every job, _ in closure.positions {
+        if chose(closure, employee, job) {
+          not choice.is_available(closure, holders, employee, job)
+        }
+      }
   }
 }
 
@@ -83,7 +87,7 @@ spec fn explains_turn(
   employee = closure.employees.get(id) else return false
   match outcome {
     :stays(_) => true
-    :moves(move) => employee.choices.find(move.to) == move.passed_over.size
+    :moves(move) => employee.choices.find(choice_for(move.to, move.choice)) == move.passed_over.size
       and choice.explains(closure, holders, employee, move.to, move.passed_over)
     :no_job(no_job) => employee.choices.size == no_job.passed_over.size
       and choice.explains(closure, holders, employee, none, no_job.passed_over)

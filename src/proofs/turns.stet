@@ -28,7 +28,7 @@ proof fn turn_gives_best_left(
   claim guarantees.is_best_left(closure, outcomes, id, outcome)
 
   // The holders and the earlier outcomes agree on what's open, and on what's vacant.
-  prove every job in closure.employees[id].choices {
+  prove every job, _ in closure.positions {
     guarantees.was_open(closure, outcomes, id, job)
         == choice.is_available(closure, holders, closure.employees[id], job)
       and if guarantees.was_open(closure, outcomes, id, job) {
