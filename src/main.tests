@@ -81,6 +81,24 @@ test "a mistake in the input is named" with scenarios {
   })
 }
 
+test "a choice of a kind has to have a depot and a kind, and nothing else" with scenarios {
+  with_tool(() => {
+    choices = `["east-loader"]`
+    expect_refusal(choices, `[{"depot": "east"}]`, "employees.eva.choices[0].kind: is needed")
+    expect_refusal(choices, `[{"kind": "loader"}]`, "employees.eva.choices[0].depot: is needed")
+    expect_refusal(
+      choices,
+      `[{"depot": "east", "kind": "loader", "pay": 560}]`,
+      "employees.eva.choices[0].pay: line 37: the name at column 78 isn't allowed here",
+    )
+    expect_refusal(
+      choices,
+      `[{"depot": "west", "kind": "loader"}]`,
+      "eva chooses loader at west, but there's no such position",
+    )
+  })
+}
+
 test "a number is refused rather than rounded, and so is a null for protection" with scenarios {
   with_tool(() => {
     expect_refusal(

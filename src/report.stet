@@ -2,7 +2,7 @@
 import json { Json }
 import printf
 import ./choice { Obstacle, PassedOver }
-import ./closure { EmployeeId, PositionId }
+import ./closure { EmployeeId, KindAtDepot, PositionId }
 import ./settlement { Move, Outcome, Settlement }
 
 // Returns a report for people, which tells each chain from its start and then lists those who stay.
@@ -45,6 +45,10 @@ fn add_outcome(edit output: Text, id: EmployeeId, outcome: Outcome) {
     :stays(stay) => add_line(edit output, "  {id} keeps {stay.position}.")
     :moves(move) => {
       add_loss(edit output, id, move.from, move.displaced_by, move.passed_over)
+      if move.choice is some(wanted) {
+        add_line(edit output, "    Chooses {describe_kind(wanted)}.")
+      }
+
       add_line(edit output, "    {describe_move(move)}.")
     }
     :no_job(no_job) => {
@@ -64,8 +68,18 @@ fn add_loss(
   cause = if displaced_by is some(displacer) { "to {displacer}" } else { "as the depot closes" }
   add_line(edit output, "  {id} loses {from} {cause}.")
   for passed in passed_over {
-    add_line(edit output, "    Can't have {passed.position}: {describe_obstacle(passed.reason)}.")
+    add_line(
+      edit output,
+      "    Can't have {describe_choice(passed)}: {describe_obstacle(passed.reason)}.",
+    )
   }
+}
+
+fn describe_kind(wanted: KindAtDepot) -> Text { "{wanted.kind} at {wanted.depot}" }
+
+fn describe_choice(passed: PassedOver) -> Text {
+  wanted = passed.choice else return "{passed.position}"
+  "{describe_kind(wanted)} (closest: {passed.position})"
 }
 
 fn describe_move(move: Move) -> Text {

@@ -13,6 +13,17 @@ test "a name can't add a line to the report" {
       + "    Has no option left.\n"
 }
 
+test "a kind can't add a line to the report" {
+  var sample =
+    closure_of(["s1", "n1"], [("ann", worker("s1", 2001, ["a\nb at south", "a\nb at north"]))])
+  for _, edit position in sample.positions { position.kind = "a\nb" }
+  expect explain(settlement.settle(sample), "ann")
+    == "  ann loses s1 as the depot closes.\n"
+      + "    Can't have a\u{FFFD}b at south (closest: s1): it's at the closing depot.\n"
+      + "    Chooses a\u{FFFD}b at north.\n"
+      + "    Takes the vacancy n1, at 100.00.\n"
+}
+
 test "it says when a vacancy came before a higher choice" {
   settled = settlement.settle(
     closure_of(
