@@ -2,18 +2,18 @@
 import json { Json }
 import random
 import ./choice { Obstacle, PassedOver }
-import ./closure { Choice, Closure, Employee, EmployeeId, PositionId }
+import ./closure { Choice, Closure, Employee, EmployeeId, Kind, KindAtDepot, PositionId }
 import ./report
 import ./samples { job, three_depots, worker }
 import ./settlement { Outcome, settle }
 
 // A small, crowded closure, with few enough values that ties and clashes are common.
-fn random_closure(seed: u64) -> Closure {
+fn random_closure(seed: u64, max_size: Int = 14) -> Closure {
   var rng = random.new(seed), sample = three_depots()
   depots = ["south", "north", "east"]
   skills: List<List<Text>> = [[], [], ["van"], ["forklift"], ["van", "forklift"]]
   cents = [0, 1, 100, 2550, 5100, 7650]
-  size = 1 + rng.below(14)
+  size = 1 + rng.below(max_size)
   for n in 0..size {
     var position = job(depots[rng.below(3)], closure.Money.units(cents[rng.below(cents.size)]))
     position.requires = skills[rng.below(5)]
@@ -34,6 +34,32 @@ fn random_closure(seed: u64) -> Closure {
   sample
 }
 
+// The same, but most positions have one of two kinds, and about half the choices are of kinds.
+fn random_closure_with_kinds(seed: u64) -> Closure {
+  var sample = random_closure(seed, max_size: 24), rng = random.new(~seed)
+  for _, edit position in sample.positions {
+    if rng.below(8) > 0 {
+      position.kind = Kind(["driver", "driver", "picker"][rng.below(3)])
+    }
+  }
+
+  for _, edit employee in sample.employees {
+    for edit choice in employee.choices {
+      :position(id) = choice else continue
+      position = sample.positions[id]
+      if position.kind is some(kind) and rng.below(2) == 0 {
+        choice = :kind(KindAtDepot { depot: position.depot, kind })
+      }
+    }
+  }
+
+  sample
+}
+
+fn either_closure(seed: u64, has_kinds: Bool) -> Closure {
+  if has_kinds { random_closure_with_kinds(seed) } else { random_closure(seed) }
+}
+
 table model_km(from: Str, to: Str) -> Int {
   "south" | "north" => 30
   "north" | "south" => 30
@@ -52,19 +78,44 @@ fn model_accepts(sample: Closure, employee: Employee, wanted: PositionId) -> Boo
     and km <= (employee.travel_limit_km else 1000)
 }
 
-// Returns every position that a choice accepts.
+// Returns every position that a choice accepts, in order of id.
 fn model_jobs(sample: Closure, choice: Choice) -> List<PositionId> {
-  sample.positions.keys().filter(id => choice == :position(id))
+  match choice {
+    :position(id) => [id]
+    :kind(wanted) => sample.positions.keys()
+      .sorted()
+      .filter(
+        id => sample.positions[id].depot == wanted.depot
+          and sample.positions[id].kind == wanted.kind
+      )
+  }
 }
 
 fn model_all_jobs(sample: Closure, employee: Employee) -> List<PositionId> {
   employee.choices.flat_map(choice => model_jobs(sample, choice))
 }
 
+fn model_kind(choice: Choice) -> KindAtDepot? {
+  match choice {
+    :position(_) => none
+    :kind(wanted) => wanted
+  }
+}
+
+table model_order(reason: Obstacle) -> Int {
+  :depot_closing          => 1
+  :lacks_qualification(_) => 2
+  :too_far(_)             => 3
+  :holder_protected(_)    => 4
+  :holder_not_junior(_)   => 5
+  :vacancy_first(_)       => 6
+}
+
 data Model {
   jobs: Map<EmployeeId, PositionId> = Map(),
   displaced_by: Map<EmployeeId, EmployeeId> = Map(),
   passed_over: Map<EmployeeId, List<PassedOver>> = Map(),
+  won_through: Map<EmployeeId, KindAtDepot> = Map(),
 }
 
 fn Model.holder(self, position: PositionId) -> EmployeeId? {
@@ -98,15 +149,49 @@ fn Model.reasons(self, sample: Closure, employee: Employee, wanted: PositionId) 
   reasons
 }
 
-// Returns the first reason against each choice, as far as the first choice that has none.
+// Returns the one of these filled jobs whose holder is the most junior.
+fn Model.most_junior(self, sample: Closure, jobs: [PositionId]) -> PositionId? {
+  junior = try seniors_first(sample).last_where(id => @jobs.get(id) is some(job) and jobs.has(job))
+  @jobs[junior]
+}
+
+// Returns the reason against each choice, as far as the first choice with a job that has none.
 fn Model.explain(self, sample: Closure, employee: Employee) -> List<PassedOver> {
   var passed = List<PassedOver>()
-  for position in model_all_jobs(sample, employee) {
-    reason = @reasons(sample, employee, position).first() else break
-    passed.push(PassedOver { position, reason })
+  for choice in employee.choices {
+    var reasons = Map<PositionId, Obstacle>()
+    for job in model_jobs(sample, choice) {
+      reasons[job] = @reasons(sample, employee, job).first() else return passed
+    }
+
+    latest = reasons.values().map(model_order).max() else panic("a choice matches a position")
+    tied = reasons.keys().filter(job => model_order(reasons[job]) == latest)
+    position = if latest < 4 { tied[0] } else { @most_junior(sample, tied) else panic("it's held") }
+    passed.push(PassedOver { position, reason: reasons[position], choice: model_kind(choice) })
   }
 
   passed
+}
+
+// Returns the job that they get, and the choice that gives it.
+fn Model.pick(self, sample: Closure, employee: Employee) -> (PositionId, Choice)? {
+  for choice in employee.choices {
+    vacancies = model_jobs(sample, choice)
+      .filter(job => model_accepts(sample, employee, job) and @holder(job) is none)
+    if vacancies.max_by(job => sample.positions[job].pay) is some(job) { return (job, choice) }
+  }
+
+  for choice in employee.choices {
+    takeable = model_jobs(sample, choice).filter(job => {
+      if not model_accepts(sample, employee, job) { return false }
+      holder = sample.employees[@holder(job) else panic("there's no vacancy")]
+      holder.service_date.year > employee.service_date.year and not holder.is_protected
+    })
+
+    if @most_junior(sample, takeable) is some(job) { return (job, choice) }
+  }
+
+  none
 }
 
 // Keeps a list of the people who have lost their jobs, and serves its most senior until it's empty.
@@ -124,24 +209,15 @@ fn model(sample: Closure) -> Model {
     id = waiting.remove(at)
     employee = sample.employees[id]
     state.passed_over[id] = state.explain(sample, employee)
-    options =
-      model_all_jobs(sample, employee).filter(wanted => model_accepts(sample, employee, wanted))
-    if options.first_where(wanted => state.holder(wanted) is none) is some(vacancy) {
-      state.jobs[id] = vacancy
-      continue
+    (job, choice) = state.pick(sample, employee) else continue
+    if state.holder(job) is some(other) {
+      state.jobs.swap_remove(other)
+      state.displaced_by[other] = id
+      waiting.push(other)
     }
 
-    for wanted in options {
-      other = state.holder(wanted) else panic("there's no vacancy")
-      holder = sample.employees[other]
-      if holder.service_date.year > employee.service_date.year and not holder.is_protected {
-        state.jobs.swap_remove(other)
-        state.jobs[id] = wanted
-        state.displaced_by[other] = id
-        waiting.push(other)
-        break
-      }
-    }
+    state.jobs[id] = job
+    if model_kind(choice) is some(wanted) { state.won_through[id] = wanted }
   }
 
   state
@@ -182,10 +258,19 @@ fn Model.story(self, sample: Closure, id: EmployeeId) -> Text {
   }
 
   for passed in @passed_over[id] {
-    story += "    Can't have {passed.position}: {model_wording(passed.reason)}.\n"
+    story += match passed.choice {
+      some(wanted) => "    Can't have {wanted.kind} at {wanted.depot} (closest: {passed.position})"
+      none => "    Can't have {passed.position}"
+    }
+
+    story += ": {model_wording(passed.reason)}.\n"
   }
 
   to = @jobs.get(id) else return story + "    Has no option left.\n"
+  if @won_through.get(id) is some(wanted) {
+    story += "    Chooses {wanted.kind} at {wanted.depot}.\n"
+  }
+
   story += match @displaces(id) {
     some(junior) => "    Takes {to} from {junior}"
     none => "    Takes the vacancy {to}"
@@ -255,6 +340,7 @@ fn expect_same_as_model(sample: Closure) {
         expect move.pay == sample.positions[move.to].pay
         expect move.pay + move.protected_pay == max(move.pay, sample.positions[from].pay)
         expect move.passed_over == expected.passed_over[id]
+        expect move.choice == expected.won_through.get(id)
       }
       :no_job(no_job) => {
         expect no_job.from == from and no_job.displaced_by == displaced_by
@@ -266,7 +352,9 @@ fn expect_same_as_model(sample: Closure) {
   for chain in settled.chains() { expect chain == expected.chain_behind(chain[chain.size - 1]) }
 }
 
-test "it agrees with the model" (seed: u64) { expect_same_as_model(random_closure(seed)) }
+test "it agrees with the model" (seed: u64) {
+  expect_same_as_model(either_closure(seed, each(false, true)))
+}
 
 test "it agrees with the model on fixed closures, many of which have long chains" {
   var long_chains = 0
@@ -280,10 +368,25 @@ test "it agrees with the model on fixed closures, many of which have long chains
   expect long_chains > 100
 }
 
-test "each report is the model's, in full" (seed: u64) { expect_same_reports(random_closure(seed)) }
+test "it agrees with the model on fixed closures, many of which displace through a kind" {
+  var displacements = 0
+  for seed in 0..2000 {
+    sample = random_closure_with_kinds(u64(seed))
+    expect_same_as_model(sample)
+    expected = model(sample)
+    displacements += expected.displaced_by.count((_, senior) => expected.won_through.has(senior))
+  }
+
+  expect displacements > 500
+}
+
+test "each report is the model's, in full" (seed: u64) {
+  expect_same_reports(either_closure(seed, each(false, true)))
+}
 
 test "each report is the model's on fixed closures" {
-  for seed in 0..500 { expect_same_reports(random_closure(u64(seed))) }
+  has_kinds = each(false, true)
+  for seed in 0..500 { expect_same_reports(either_closure(u64(seed), has_kinds)) }
 }
 
 // Returns each person's job afterwards, or none if the closure is refused.
@@ -305,9 +408,10 @@ fn without_idle_choices(sample: Closure) -> Closure {
 }
 
 test "a choice that can't count changes no job and causes no refusal, whatever distances are missing" {
+  has_kinds = each(false, true)
   var settled = 0, refused = 0
   for seed in 0..2000 {
-    var sample = random_closure(u64(seed)), rng = random.new(u64(seed))
+    var sample = either_closure(u64(seed), has_kinds), rng = random.new(u64(seed))
     for _, edit depot in sample.depots { depot.km_to.retain((_, _) => rng.below(2) == 0) }
 
     jobs = jobs_unless_refused(sample)
