@@ -16,6 +16,7 @@ pub type Depot = closure.Depot
 pub type Position = closure.Position
 pub type Employee = closure.Employee
 pub type Choice = closure.Choice
+pub type KindChoice = closure.KindChoice
 pub type DepotId = closure.DepotId
 pub type PositionId = closure.PositionId
 pub type EmployeeId = closure.EmployeeId

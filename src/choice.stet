@@ -1,5 +1,5 @@
 // One person's turn: which of their choices they can have, and which one they get.
-import ./closure { Choice, Closure, Employee, EmployeeId, KindAtDepot, Kinds, Km, PositionId }
+import ./closure { Choice, Closure, Employee, EmployeeId, KindChoice, Kinds, Km, PositionId }
 import ./terms { may_displace, suits }
 
 // Who holds each filled position, at some point in the settlement.
@@ -17,7 +17,7 @@ pub type Obstacle =
 pub data PassedOver {
   position: PositionId,  // For a kind, this is its closest position.
   reason: Obstacle,
-  choice: KindAtDepot? = none,  // This is none if they chose the position by its id.
+  choice: KindChoice? = none,  // This is none if they chose the position by its id.
 }
 
 // What a checked closure gives each turn.
@@ -30,7 +30,7 @@ spec fn are_employees(closure: Closure, holders: Holders) -> Bool {
 }
 
 // There's one job for each of their choices, in order.
-spec fn is_shortlist(closure: Closure, employee: Employee, jobs: [PositionId]) -> Bool {
+spec fn is_shortlist(closure: Closure, employee: Employee, jobs: [read PositionId]) -> Bool {
   jobs.size == employee.choices.size and every rank, job in jobs {
     terms.covers(closure, employee.choices[rank], job) and terms.can_judge(closure, employee, job)
   }
@@ -79,7 +79,7 @@ spec fn is_best_choice(
   closure: Closure,
   holders: Holders,
   employee: Employee,
-  jobs: [PositionId],
+  jobs: [read PositionId],
   job: PositionId,
 ) -> Bool {
   is_available(closure, holders, employee, job) and any rank, listed in jobs {
@@ -96,7 +96,7 @@ spec fn is_entitlement(
   closure: Closure,
   holders: Holders,
   employee: Employee,
-  jobs: [PositionId],
+  jobs: [read PositionId],
   chosen: PositionId?,
 ) -> Bool {
   match chosen {
@@ -140,14 +140,20 @@ pub fn shortlist(
   kinds: Kinds,
   holders: Holders,
   employee: Employee,
-) -> List<PositionId> {
+) -> List<read PositionId> {
+  from kinds, employee
   proved require is_ready(closure, holders, employee) and terms.lists_its_kinds(closure, kinds)
   claim is_shortlist(closure, employee, result)
 
-  employee.choices.map(choice => match choice {
-    :position(job) => job
-    :kind(wanted) => closest(closure, holders, employee, kinds[wanted])
-  })
+  var jobs = List<read PositionId>()
+  for choice in employee.choices {
+    jobs.push(match choice {
+      :position(job) => job
+      :kind(wanted) => closest(closure, holders, employee, kinds[wanted])
+    })
+  }
+
+  jobs
 }
 
 // Returns the shortlist's best suitable vacancy, or else its best job that they may take from the
@@ -156,7 +162,7 @@ pub fn choose(
   closure: Closure,
   holders: Holders,
   employee: Employee,
-  jobs: [PositionId],
+  jobs: [read PositionId],
 ) -> PositionId? {
   proved require are_employees(closure, holders) and is_shortlist(closure, employee, jobs)
   claim is_entitlement(closure, holders, employee, jobs, result)
@@ -193,7 +199,7 @@ pub fn passed_over(
   closure: Closure,
   holders: Holders,
   employee: Employee,
-  jobs: [PositionId],
+  jobs: [read PositionId],
   chosen: PositionId?,
 ) -> List<PassedOver> {
   proved require are_employees(closure, holders) and is_shortlist(closure, employee, jobs)
@@ -214,7 +220,7 @@ pub fn passed_over(
 }
 
 // A position, and why they'd pass it over. Only a vacancy that suits them has no reason.
-data Prospect { position: PositionId, reason: Obstacle? }
+data Prospect { position: read PositionId, reason: Obstacle? }
 
 // Returns the one position that stands for a kind on this turn. If they can have any of its jobs,
 // it's the one that they'd take, and otherwise it's the one whose reason they're given.
@@ -223,7 +229,8 @@ fn closest(
   holders: Holders,
   employee: Employee,
   jobs: [PositionId],
-) -> PositionId {
+) -> read PositionId {
+  from jobs
   proved require are_employees(closure, holders) and jobs.size > 0
   proved require every job in jobs { terms.can_judge(closure, employee, job) }
 
@@ -237,6 +244,7 @@ fn closest(
 }
 
 fn prospect(closure: Closure, holders: Holders, employee: Employee, job: PositionId) -> Prospect {
+  from job
   proved require are_employees(closure, holders) and terms.can_judge(closure, employee, job)
 
   reason = obstacle(closure, holders, employee, job)

@@ -15,12 +15,12 @@ fn anns_turn(choices: [Str]) -> Closure {
   )
 }
 
-fn anns_shortlist(sample: Closure) -> List<PositionId> {
-  shortlist(sample, sample.kinds(), sample.check(), sample.employees["ann"])
+fn anns_shortlist(sample: Closure, kinds: Kinds) -> List<read PositionId> {
+  shortlist(sample, kinds, sample.check(), sample.employees["ann"])
 }
 
 fn anns_job(sample: Closure) -> PositionId? {
-  choose(sample, sample.check(), sample.employees["ann"], anns_shortlist(sample))
+  choose(sample, sample.check(), sample.employees["ann"], anns_shortlist(sample, Kinds()))
 }
 
 fn anns_obstacle(sample: Closure, choice: PositionId) -> Obstacle? {
@@ -74,7 +74,7 @@ fn anns_reasons(sample: Closure) -> List<PassedOver> {
     sample,
     sample.check(),
     sample.employees["ann"],
-    anns_shortlist(sample),
+    anns_shortlist(sample, Kinds()),
     anns_job(sample),
   )
 }

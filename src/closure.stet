@@ -25,12 +25,16 @@ pub data KindAtDepot { depot: DepotId, kind: Kind }
 // The positions that each kind has at each depot.
 pub type Kinds = Map<KindAtDepot, List<PositionId>>
 
+// Behind a pointer, a kind doesn't make every choice by id, and every reason for one, twice the
+// size.
+pub type KindChoice = Frozen<KindAtDepot>
+
 // One position, or all those of a kind at one rank.
-pub type Choice = position(PositionId) | kind(KindAtDepot)
+pub type Choice = position(PositionId) | kind(KindChoice)
 
 pub Choice is Json { tag = :untagged }
 
-pub fn Choice.as_kind(self) -> KindAtDepot? {
+pub fn Choice.as_kind(self) -> KindChoice? {
   if self is :kind(wanted) { wanted } else { none }
 }
 
@@ -56,7 +60,7 @@ pub Closure is Json
 pub type Mistake =
   | unknown_depot(DepotId)
   | unknown_position(employee: EmployeeId, position: PositionId)
-  | unknown_kind(employee: EmployeeId, wanted: KindAtDepot)
+  | unknown_kind(employee: EmployeeId, wanted: KindChoice)
   | two_holders(position: PositionId, first: EmployeeId, second: EmployeeId)
   | unknown_distance(employee: EmployeeId, from: DepotId, to: DepotId)
 

@@ -2,7 +2,9 @@
 import json { Json }
 import random
 import ./choice { Obstacle, PassedOver }
-import ./closure { Choice, Closure, Employee, EmployeeId, Kind, KindAtDepot, PositionId }
+import ./closure {
+  Choice, Closure, Employee, EmployeeId, Kind, KindAtDepot, KindChoice, PositionId,
+}
 import ./report
 import ./samples { job, three_depots, worker }
 import ./settlement { Outcome, settle }
@@ -48,7 +50,7 @@ fn random_closure_with_kinds(seed: u64) -> Closure {
       :position(id) = choice else continue
       position = sample.positions[id]
       if position.kind is some(kind) and rng.below(2) == 0 {
-        choice = :kind(KindAtDepot { depot: position.depot, kind })
+        choice = :kind(Frozen.of(KindAtDepot { depot: position.depot, kind }))
       }
     }
   }
@@ -95,7 +97,7 @@ fn model_all_jobs(sample: Closure, employee: Employee) -> List<PositionId> {
   employee.choices.flat_map(choice => model_jobs(sample, choice))
 }
 
-fn model_kind(choice: Choice) -> KindAtDepot? {
+fn model_kind(choice: Choice) -> KindChoice? {
   match choice {
     :position(_) => none
     :kind(wanted) => wanted
@@ -115,7 +117,7 @@ data Model {
   jobs: Map<EmployeeId, PositionId> = Map(),
   displaced_by: Map<EmployeeId, EmployeeId> = Map(),
   passed_over: Map<EmployeeId, List<PassedOver>> = Map(),
-  won_through: Map<EmployeeId, KindAtDepot> = Map(),
+  won_through: Map<EmployeeId, KindChoice> = Map(),
 }
 
 fn Model.holder(self, position: PositionId) -> EmployeeId? {

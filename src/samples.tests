@@ -1,8 +1,8 @@
 // Short ways to write a closure in a test.
 import time
 import ./closure {
-  Choice, Closure, Depot, DepotId, Employee, EmployeeId, Kind, KindAtDepot, Pay, Position,
-  PositionId,
+  Choice, Closure, Depot, DepotId, Employee, EmployeeId, Kind, KindAtDepot, KindChoice, Pay,
+  Position, PositionId,
 }
 
 // South closes. North is 30 km from it, East is 80 km, and those two are 60 km apart.
@@ -18,8 +18,8 @@ pub fn job(depot: Str, pay: Pay = 100, requires: [Str] = []) -> Position {
   Position { depot: DepotId(depot), pay, requires: requires.map(name => Text(name)) }
 }
 
-pub fn kind_at(kind: Str, depot: Str) -> KindAtDepot {
-  KindAtDepot { depot: DepotId(depot), kind: Kind(kind) }
+pub fn kind_at(kind: Str, depot: Str) -> KindChoice {
+  Frozen.of(KindAtDepot { depot: DepotId(depot), kind: Kind(kind) })
 }
 
 // A choice is a position's id, or a kind such as "driver at north".

@@ -3,7 +3,7 @@ part proofs/settlement, proofs/turns, proofs/chains
 
 import json { Json }
 import ./choice { Holders, PassedOver }
-import ./closure { Closure, EmployeeId, KindAtDepot, Kinds, Pay, PositionId }
+import ./closure { Closure, EmployeeId, KindChoice, Kinds, Pay, PositionId }
 import ./guarantees { Outcomes, found_no_vacancy, holds, is_fair_loss, no_junior_took_vacancy }
 import ./links
 import ./terms { choice_for, chose, goes_before, may_displace, remains, suits }
@@ -20,7 +20,7 @@ pub data Move {
   pay: Pay,                   // This is what the new position pays.
   protected_pay: Pay,         // This is paid on top, so that they earn no less than before.
   passed_over: List<PassedOver>,
-  choice: KindAtDepot? = none,  // This is none if they chose the position by its id.
+  choice: KindChoice? = none,  // This is none if they chose the position by its id.
 }
 
 pub data NoJob { from: PositionId, displaced_by: EmployeeId?, passed_over: List<PassedOver> }

@@ -1,7 +1,9 @@
 // The staff agreement's terms, as the claims use them. None of this runs, and none of it calls the
 // code that it's used to judge.
 import ./choice { Obstacle }
-import ./closure { Choice, Closure, DepotId, Employee, EmployeeId, KindAtDepot, Kinds, PositionId }
+import ./closure {
+  Choice, Closure, DepotId, Employee, EmployeeId, KindAtDepot, KindChoice, Kinds, PositionId,
+}
 
 pub spec fn distance(closure: Closure, from: DepotId, to: DepotId) -> Int? {
   if from == to { return 0 }
@@ -29,7 +31,7 @@ pub spec fn chose(closure: Closure, employee: Employee, job: PositionId) -> Bool
 }
 
 // The choice that a move or a reason is for: the kind that it gives, or else its position.
-pub spec fn choice_for(job: PositionId, kind: KindAtDepot?) -> Choice {
+pub spec fn choice_for(job: PositionId, kind: KindChoice?) -> Choice {
   if kind is some(wanted) { :kind(wanted) } else { :position(job) }
 }
 
