@@ -1,4 +1,6 @@
 // One person's turn: which of their choices they can have, and which one they get.
+part proofs/choice
+
 import ./closure { Choice, Closure, Employee, EmployeeId, KindChoice, Kinds, Km, PositionId }
 import ./terms { may_displace, suits }
 
@@ -119,6 +121,73 @@ pub spec fn is_reason(
     and if terms.named_holder(reason) is some(holder) { holders.get(job) == holder }
 }
 
+// How far they get towards the job, numbered as its reason is. They get farthest with a vacancy.
+pub spec fn stage_reached(
+  closure: Closure,
+  holders: Holders,
+  employee: Employee,
+  job: PositionId,
+) -> Int {
+  if not terms.remains(closure, job) { return 0 }
+  if any needed in closure.positions[job].requires { not employee.qualifications.has(needed) } {
+    return 1
+  }
+
+  if not suits(closure, employee, job) { return 2 }
+  holder = holders.get(job) else return 6
+  if closure.employees.get(holder) is some(colleague) and colleague.is_protected { return 3 }
+  if may_displace(closure, employee, holder) { 5 } else { 4 }
+}
+
+// They get farther towards the job than the other. A tie goes to the more junior holder if the
+// holder matters, to the better pay between vacancies, and otherwise to the first id.
+pub spec fn is_closer(
+  closure: Closure,
+  holders: Holders,
+  employee: Employee,
+  job: PositionId,
+  other: PositionId,
+) -> Bool {
+  stage = stage_reached(closure, holders, employee, job)
+  other_stage = stage_reached(closure, holders, employee, other)
+  if stage != other_stage { return stage > other_stage }
+  if 3 <= stage <= 5 {
+    return terms.goes_before(closure, holders[other], holders[job])
+  }
+
+  if stage == 6 { terms.is_better_vacancy(closure, job, other) } else { job < other }
+}
+
+// The choice covers the job, and none that's closer.
+pub spec fn is_closest(
+  closure: Closure,
+  holders: Holders,
+  employee: Employee,
+  choice: Choice,
+  job: PositionId,
+) -> Bool {
+  opaque
+
+  terms.covers(closure, choice, job) and every other, _ in closure.positions {
+    if terms.covers(closure, choice, other) {
+      not is_closer(closure, holders, employee, other, job)
+    }
+  }
+}
+
+// These are the closest jobs of their first choices.
+pub spec fn are_closest(
+  closure: Closure,
+  holders: Holders,
+  employee: Employee,
+  jobs: [read PositionId],
+) -> Bool {
+  every rank, job in jobs {
+    employee.choices.get(rank) is some(choice)
+      and is_closest(closure, holders, employee, choice, job)
+  }
+}
+
 // These are their first choices, each with its reason. Only a vacancy that they got comes first.
 pub spec fn explains(
   closure: Closure,
@@ -143,10 +212,12 @@ pub fn shortlist(
 ) -> List<read PositionId> {
   from kinds, employee
   proved require is_ready(closure, holders, employee) and terms.lists_its_kinds(closure, kinds)
-  claim is_shortlist(closure, employee, result)
+  claim is_shortlist(closure, employee, result) and are_closest(closure, holders, employee, result)
 
   var jobs = List<read PositionId>()
-  for choice in employee.choices {
+  for rank, choice in employee.choices {
+    invariant jobs.size == rank and are_closest(closure, holders, employee, jobs)
+
     jobs.push(match choice {
       :position(job) => job
       :kind(wanted) => closest(closure, holders, employee, kinds[wanted])
@@ -233,10 +304,18 @@ fn closest(
   from jobs
   proved require are_employees(closure, holders) and jobs.size > 0
   proved require every job in jobs { terms.can_judge(closure, employee, job) }
+  claim jobs.has(result)
+  claim every job in jobs { not is_closer(closure, holders, employee, job, result) }
 
   var best = prospect(closure, holders, employee, jobs[0])
-  for job in jobs[1..] {
-    next = prospect(closure, holders, employee, job)
+  for at in 1..jobs.size {
+    invariant jobs.has(best.position) and is_prospect(closure, holders, employee, best)
+    invariant every earlier in 0..at {
+      not is_closer(closure, holders, employee, jobs[earlier], best.position)
+    }
+
+    next = prospect(closure, holders, employee, jobs[at])
+    proof prospects_compare(closure, holders, employee, next, best)
     if next.is_closer_than(best, closure) { best = next }
   }
 
@@ -246,6 +325,7 @@ fn closest(
 fn prospect(closure: Closure, holders: Holders, employee: Employee, job: PositionId) -> Prospect {
   from job
   proved require are_employees(closure, holders) and terms.can_judge(closure, employee, job)
+  claim result.position == job and is_prospect(closure, holders, employee, result)
 
   reason = obstacle(closure, holders, employee, job)
     else holders.get(job).map(holder => Obstacle.vacancy_first(holder))

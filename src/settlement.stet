@@ -211,6 +211,7 @@ fn take_turn(closure: Closure, kinds: Kinds, holders: Holders, id: EmployeeId) -
   jobs = choice.shortlist(closure, kinds, holders, employee)
   chosen = choice.choose(closure, holders, employee, jobs)
   passed_over = choice.passed_over(closure, holders, employee, jobs, chosen)
+  proof choice.shortlist_is_enough(closure, holders, employee, jobs, chosen)
   to = chosen else return :no_job(NoJob { from, displaced_by, passed_over })
   pay = closure.positions[to].pay
   protected_pay = pay_shortfall(closure.positions[from].pay, pay)

@@ -113,6 +113,13 @@ pub spec fn goes_before(closure: Closure, first: EmployeeId, second: EmployeeId)
     and (a.service_date < b.service_date or (a.service_date == b.service_date and first < second))
 }
 
+// It pays more, or pays the same and its id sorts first.
+pub spec fn is_better_vacancy(closure: Closure, job: PositionId, other: PositionId) -> Bool {
+  closure.positions.get(job) is some(a)
+    and closure.positions.get(other) is some(b)
+    and (a.pay > b.pay or (a.pay == b.pay and job < other))
+}
+
 // The reason is true, and none applies that comes before it. Whether a holder that it names really
 // holds the job, and whether there's a vacancy, depend on the turn and are left to the caller.
 pub spec fn is_first_obstacle(

@@ -1,0 +1,78 @@
+// Why a kind can be judged by its closest position alone.
+part of choice
+
+// What `prospect` gives.
+spec fn is_prospect(
+  closure: Closure,
+  holders: Holders,
+  employee: Employee,
+  found: Prospect,
+) -> Bool {
+  closure.positions.has(found.position)
+    and found.stage() == stage_reached(closure, holders, employee, found.position)
+    and if found.holder() is some(holder) {
+      holders.get(found.position) == holder and closure.employees.has(holder)
+    }
+}
+
+proof fn prospects_compare(
+  closure: Closure,
+  holders: Holders,
+  employee: Employee,
+  first: Prospect,
+  second: Prospect,
+) {
+  require is_prospect(closure, holders, employee, first),
+    is_prospect(closure, holders, employee, second)
+  claim first.is_closer_than(second, closure)
+    == is_closer(closure, holders, employee, first.position, second.position)
+}
+
+// If any job of a choice is available, so is its closest, which is a vacancy if that job is.
+proof fn closest_is_no_worse(
+  closure: Closure,
+  holders: Holders,
+  employee: Employee,
+  choice: Choice,
+  job: PositionId,
+  other: PositionId,
+) {
+  require is_closest(closure, holders, employee, choice, job)
+  claim if terms.covers(closure, choice, other)
+      and is_available(closure, holders, employee, other) {
+    is_available(closure, holders, employee, job) and if holders.has(job) { holders.has(other) }
+  }
+}
+
+// So what's best on the shortlist is best among all the jobs that they chose.
+pub proof fn shortlist_is_enough(
+  closure: Closure,
+  holders: Holders,
+  employee: Employee,
+  jobs: [read PositionId],
+  chosen: PositionId?,
+) {
+  require jobs.size == employee.choices.size, are_closest(closure, holders, employee, jobs)
+  require is_entitlement(closure, holders, employee, jobs, chosen)
+  claim match chosen {
+    some(job) => jobs.find(job) is some(rank)
+      and employee.choices.find(employee.choices[rank]) == rank
+      and is_best_job(closure, holders, employee, employee.choices[rank], job)
+    none => every job, _ in closure.positions {
+      if terms.chose(closure, employee, job) { not is_available(closure, holders, employee, job) }
+    }
+  }
+
+  prove every rank, choice in employee.choices { terms.covers(closure, choice, jobs[rank]) }
+
+  prove every rank, choice in employee.choices {
+    every other, _ in closure.positions {
+      if terms.covers(closure, choice, other) and is_available(closure, holders, employee, other) {
+        is_available(closure, holders, employee, jobs[rank])
+          and if holders.has(jobs[rank]) { holders.has(other) }
+      }
+    }
+  } by {
+    closest_is_no_worse(closure, holders, employee, choice, jobs[rank], other)
+  }
+}
