@@ -48,6 +48,7 @@ pub spec fn is_best_job(
   job: PositionId,
 ) -> Bool {
   terms.covers(closure, choice, job)
+    and is_closest(closure, holders, employee, choice, job)
     and is_available(closure, holders, employee, job)
     and employee.choices.find(choice) is some(rank)
     and every other_rank, other_choice in employee.choices {

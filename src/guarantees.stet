@@ -3,7 +3,7 @@
 import ./choice { PassedOver }
 import ./closure { Closure, Employee, EmployeeId, PositionId }
 import ./settlement { Move, Outcome }
-import ./terms { choice_for, chose, covers, goes_before, may_displace, remains, suits }
+import ./terms { choice_for, chose, covers, goes_before, is_of_kind, may_displace, remains, suits }
 
 pub type Outcomes = Map<EmployeeId, Outcome>
 
@@ -122,6 +122,24 @@ pub spec fn vacancies_come_first(closure: Closure, outcomes: Outcomes) -> Bool {
   }
 }
 
+// Nobody is displaced through a kind while a more junior, unprotected colleague keeps a job of that
+// kind, at that depot, which suited the claimant.
+pub spec fn no_junior_is_spared(closure: Closure, outcomes: Outcomes) -> Bool {
+  every id, claimant in closure.employees {
+    if outcomes.get(id) is some(:moves(move))
+        and move.choice is some(wanted)
+        and move.displaces is some(displaced) {
+      every other, colleague in closure.employees {
+        if outcomes.get(other) is some(:stays(_))
+            and is_of_kind(closure, colleague.position, wanted)
+            and suits(closure, claimant, colleague.position) {
+          colleague.is_protected or not goes_before(closure, displaced, other)
+        }
+      }
+    }
+  }
+}
+
 pub spec fn found_no_vacancy(outcome: Outcome) -> Bool {
   outcome is :no_job(_) or (outcome is :moves(move) and move.displaces is not none)
 }
@@ -160,6 +178,7 @@ pub spec fn is_best_left(
     :moves(move) => employee.choices.find(choice_for(move.to, move.choice)) is some(rank)
       and covers(closure, employee.choices[rank], move.to)
       and was_open(closure, outcomes, id, move.to)
+      and is_best_of_kind(closure, outcomes, id, move)
       and every other_rank, choice in employee.choices {
         every other, _ in closure.positions {
           if covers(closure, choice, other) and was_open(closure, outcomes, id, other) {
@@ -173,6 +192,28 @@ pub spec fn is_best_left(
       }
     :no_job(_) => every job, _ in closure.positions {
       if chose(closure, employee, job) { not was_open(closure, outcomes, id, job) }
+    }
+  }
+}
+
+// Of the chosen kind's open jobs, they got the best vacancy, or else the most junior holder's job.
+pub spec fn is_best_of_kind(
+  closure: Closure,
+  outcomes: Outcomes,
+  id: EmployeeId,
+  move: Move,
+) -> Bool {
+  opaque
+
+  wanted = move.choice else return true
+  every job, _ in closure.positions {
+    if is_of_kind(closure, job, wanted) and was_open(closure, outcomes, id, job) {
+      match move.displaces {
+        none => not (was_vacant(closure, job) and terms.is_better_vacancy(closure, job, move.to))
+        some(displaced) => every holder, colleague in closure.employees {
+          if colleague.position == job { not goes_before(closure, displaced, holder) }
+        }
+      }
     }
   }
 }

@@ -152,6 +152,7 @@ pub fn settle(closure: Closure) -> Settlement {
   }
 
   claim if succeeds { guarantees.reasons_are_right(closure, result.outcomes) }
+  claim if succeeds { guarantees.no_junior_is_spared(closure, result.outcomes) }
 
   var holders = closure.check(), outcomes = Outcomes()
   kinds = closure.kinds()
@@ -178,6 +179,7 @@ pub fn settle(closure: Closure) -> Settlement {
     proof reasons_last(closure, earlier, outcomes, id)
   }
 
+  proof juniors_are_not_spared(closure, holders, outcomes)
   proof links_are_sound(closure, holders, outcomes)
   Settlement { outcomes }
 }

@@ -93,3 +93,25 @@ spec fn explains_turn(
       and choice.explains(closure, holders, employee, none, no_job.passed_over)
   }
 }
+
+// A junior who keeps their job had it on every turn, so it was open to the claimant.
+proof fn juniors_are_not_spared(closure: Closure, holders: Holders, outcomes: Outcomes) {
+  require holders_agree(closure, holders, outcomes), guarantees.losses_are_fair(closure, outcomes)
+  require guarantees.moves_are_proper(closure, outcomes),
+    guarantees.everyone_gets_their_best_choice(closure, outcomes)
+  claim guarantees.no_junior_is_spared(closure, outcomes)
+
+  prove every id, outcome in outcomes {
+    if outcome is :moves(move) { guarantees.is_best_of_kind(closure, outcomes, id, move) }
+  }
+
+  prove every id, claimant in closure.employees {
+    every other, colleague in closure.employees {
+      if outcomes.get(other) is some(:stays(_))
+          and suits(closure, claimant, colleague.position)
+          and may_displace(closure, claimant, other) {
+        guarantees.was_open(closure, outcomes, id, colleague.position)
+      }
+    }
+  }
+}

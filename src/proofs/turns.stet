@@ -35,6 +35,46 @@ proof fn turn_gives_best_left(
         guarantees.was_vacant(closure, job) == not holders.has(job)
       }
   }
+
+  if outcome is :moves(move) {
+    closest_is_best_of_kind(closure, holders, outcomes, id, move)
+  }
+}
+
+proof fn closest_is_best_of_kind(
+  closure: Closure,
+  holders: Holders,
+  outcomes: Outcomes,
+  id: EmployeeId,
+  move: Move,
+) {
+  require is_next(closure, outcomes, id), holders_agree(closure, holders, outcomes)
+  require move.displaces == holders.get(move.to)
+  require every job, _ in closure.positions {
+    if guarantees.was_open(closure, outcomes, id, job) {
+      choice.is_available(closure, holders, closure.employees[id], job)
+        and guarantees.was_vacant(closure, job) == not holders.has(job)
+    }
+  }
+
+  require choice.is_available(closure, holders, closure.employees[id], move.to)
+  require choice.is_closest(
+    closure,
+    holders,
+    closure.employees[id],
+    choice_for(move.to, move.choice),
+    move.to,
+  )
+  claim guarantees.is_best_of_kind(closure, outcomes, id, move)
+
+  // An open job is still with whoever began in it.
+  prove every job, _ in closure.positions {
+    if guarantees.was_open(closure, outcomes, id, job) {
+      every holder, colleague in closure.employees {
+        if colleague.position == job { holders.get(job) == holder }
+      }
+    }
+  }
 }
 
 // A turn takes nothing from `other` unless it goes before theirs.
@@ -51,6 +91,15 @@ proof fn best_choice_lasts(
     not goes_before(closure, id, other)
   require guarantees.is_best_left(closure, before, other, theirs)
   claim guarantees.is_best_left(closure, after, other, theirs)
+
+  prove every job, _ in closure.positions {
+    guarantees.was_open(closure, before, other, job)
+      == guarantees.was_open(closure, after, other, job)
+  }
+
+  if theirs is :moves(move) {
+    prove guarantees.is_best_of_kind(closure, after, other, move)
+  }
 }
 
 proof fn best_choices_last(closure: Closure, before: Outcomes, after: Outcomes, id: EmployeeId) {
