@@ -200,6 +200,13 @@ pub spec fn explains(
   every rank, passed in passed_over {
     employee.choices.get(rank) == terms.choice_for(passed.position, passed.choice)
       and is_reason(closure, holders, employee, passed.position, passed.reason)
+      and is_closest(
+        closure,
+        holders,
+        employee,
+        terms.choice_for(passed.position, passed.choice),
+        passed.position,
+      )
       and if passed.reason is :vacancy_first(_) { chosen is some(job) and not holders.has(job) }
   }
 }
@@ -275,6 +282,7 @@ pub fn passed_over(
   chosen: PositionId?,
 ) -> List<PassedOver> {
   proved require are_employees(closure, holders) and is_shortlist(closure, employee, jobs)
+  proved require are_closest(closure, holders, employee, jobs)
   proved require is_entitlement(closure, holders, employee, jobs, chosen)
   claim explains(closure, holders, employee, chosen, result)
   claim if chosen is some(job) { jobs.find(job) == result.size } else { jobs.size == result.size }

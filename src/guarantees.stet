@@ -273,12 +273,14 @@ pub spec fn is_explained(
       and every rank, passed in move.passed_over {
         choice_for(passed.position, passed.choice) == employee.choices[rank]
           and is_first_reason(closure, outcomes, id, passed)
+          and names_the_closest(closure, outcomes, id, passed)
           and if passed.reason is :vacancy_first(_) { move.displaces is none }
       }
     :no_job(no_job) => employee.choices.size == no_job.passed_over.size
       and every rank, passed in no_job.passed_over {
         choice_for(passed.position, passed.choice) == employee.choices[rank]
           and is_first_reason(closure, outcomes, id, passed)
+          and names_the_closest(closure, outcomes, id, passed)
           and passed.reason is not :vacancy_first(_)
       }
   }
@@ -298,6 +300,23 @@ pub spec fn is_first_reason(
     and if terms.named_holder(passed.reason) is some(holder) {
       held_on_turn(closure, outcomes, id, passed.position, holder)
     }
+}
+
+// The position is one that the choice covers, and no other came closer on their turn.
+pub spec fn names_the_closest(
+  closure: Closure,
+  outcomes: Outcomes,
+  id: EmployeeId,
+  passed: PassedOver,
+) -> Bool {
+  opaque
+
+  choice = choice_for(passed.position, passed.choice)
+  covers(closure, choice, passed.position) and every other: PassedOver {
+    if covers(closure, choice, other.position) and is_first_reason(closure, outcomes, id, other) {
+      not terms.came_closer(closure, other, passed)
+    }
+  }
 }
 
 // When this person's turn came, the holder had moved to the job, or had it from the start and still

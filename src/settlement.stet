@@ -169,6 +169,7 @@ pub fn settle(closure: Closure) -> Settlement {
     invariant guarantees.reasons_are_right(closure, outcomes)
 
     outcome = take_turn(closure, kinds, holders, id)
+    proof turn_met_obstacles(closure, holders, id, outcome)  // This keeps the search short.
     proof turn_gives_best_left(closure, holders, outcomes, id, outcome)
     proof turn_is_explained(closure, holders, outcomes, id, outcome)
     spec earlier = outcomes

@@ -1,6 +1,6 @@
 // The staff agreement's terms, as the claims use them. None of this runs, and none of it calls the
 // code that it's used to judge.
-import ./choice { Obstacle }
+import ./choice { Obstacle, PassedOver }
 import ./closure {
   Choice, Closure, DepotId, Employee, EmployeeId, KindAtDepot, KindChoice, Kinds, PositionId,
 }
@@ -156,5 +156,30 @@ pub spec fn named_holder(reason: Obstacle) -> EmployeeId? {
   match reason {
     :depot_closing | :lacks_qualification(_) | :too_far(_) => none
     :holder_protected(holder) | :holder_not_junior(holder) | :vacancy_first(holder) => holder
+  }
+}
+
+pub spec fn place_in_order(reason: Obstacle) -> Int {
+  match reason {
+    :depot_closing => 0
+    :lacks_qualification(_) => 1
+    :too_far(_) => 2
+    :holder_protected(_) => 3
+    :holder_not_junior(_) => 4
+    :vacancy_first(_) => 5
+  }
+}
+
+// Its reason comes later in the order. A tie goes to the more junior holder if the reasons name
+// holders, and otherwise to the position whose id sorts first.
+pub spec fn came_closer(closure: Closure, passed: PassedOver, other: PassedOver) -> Bool {
+  if place_in_order(passed.reason) != place_in_order(other.reason) {
+    return place_in_order(passed.reason) > place_in_order(other.reason)
+  }
+
+  if named_holder(passed.reason) is some(junior) and named_holder(other.reason) is some(senior) {
+    goes_before(closure, senior, junior)
+  } else {
+    passed.position < other.position
   }
 }

@@ -76,3 +76,22 @@ pub proof fn shortlist_is_enough(
     closest_is_no_worse(closure, holders, employee, choice, jobs[rank], other)
   }
 }
+
+// The reasons against two jobs say which is the closer.
+pub proof fn reasons_compare(
+  closure: Closure,
+  holders: Holders,
+  employee: Employee,
+  first: PassedOver,
+  second: PassedOver,
+) {
+  require is_reason(closure, holders, employee, first.position, first.reason)
+  require is_reason(closure, holders, employee, second.position, second.reason)
+  claim terms.came_closer(closure, first, second)
+    == is_closer(closure, holders, employee, first.position, second.position)
+
+  prove stage_reached(closure, holders, employee, first.position)
+    == terms.place_in_order(first.reason)
+  prove stage_reached(closure, holders, employee, second.position)
+    == terms.place_in_order(second.reason)
+}

@@ -48,6 +48,19 @@ spec fn obstacles_last(closure: Closure, holders: Holders, outcomes: Outcomes) -
   }
 }
 
+// Whoever finds no vacancy found a holder in each job that suits them.
+proof fn turn_met_obstacles(closure: Closure, holders: Holders, id: EmployeeId, outcome: Outcome) {
+  require closure.employees.has(id), is_turn(closure, holders, id, outcome)
+  claim every job, _ in closure.positions {
+    if found_no_vacancy(outcome)
+        and chose(closure, closure.employees[id], job)
+        and suits(closure, closure.employees[id], job) {
+      holders.get(job) is some(holder)
+        and (outcome is :moves(_) or not may_displace(closure, closure.employees[id], holder))
+    }
+  }
+}
+
 // What `take_turn` gives.
 spec fn is_turn(closure: Closure, holders: Holders, id: EmployeeId, outcome: Outcome) -> Bool {
   employee = closure.employees.get(id) else return false

@@ -130,6 +130,55 @@ proof fn turn_is_explained(
       guarantees.is_first_reason(closure, outcomes, id, passed)
     }
   }
+
+  prove every passed: PassedOver {
+    if choice.is_reason(closure, holders, closure.employees[id], passed.position, passed.reason)
+        and choice.is_closest(
+          closure,
+          holders,
+          closure.employees[id],
+          choice_for(passed.position, passed.choice),
+          passed.position,
+        ) {
+      guarantees.names_the_closest(closure, outcomes, id, passed)
+    }
+  } by {
+    closest_is_named(closure, holders, outcomes, id, passed)
+  }
+}
+
+proof fn closest_is_named(
+  closure: Closure,
+  holders: Holders,
+  outcomes: Outcomes,
+  id: EmployeeId,
+  passed: PassedOver,
+) {
+  require is_next(closure, outcomes, id), holders_agree(closure, holders, outcomes)
+  require choice.is_reason(closure, holders, closure.employees[id], passed.position, passed.reason)
+  require choice.is_closest(
+    closure,
+    holders,
+    closure.employees[id],
+    choice_for(passed.position, passed.choice),
+    passed.position,
+  )
+  claim guarantees.names_the_closest(closure, outcomes, id, passed)
+
+  prove every other: PassedOver {
+    if guarantees.is_first_reason(closure, outcomes, id, other) {
+      terms.came_closer(closure, other, passed) == choice.is_closer(
+        closure,
+        holders,
+        closure.employees[id],
+        other.position,
+        passed.position,
+      )
+    }
+  } by {
+    prove choice.is_reason(closure, holders, closure.employees[id], other.position, other.reason)
+    choice.reasons_compare(closure, holders, closure.employees[id], other, passed)
+  }
 }
 
 proof fn explanation_lasts(
@@ -147,8 +196,13 @@ proof fn explanation_lasts(
   claim guarantees.is_explained(closure, after, other, theirs)
 
   prove every passed: PassedOver {
-    if guarantees.is_first_reason(closure, before, other, passed) {
-      guarantees.is_first_reason(closure, after, other, passed)
+    guarantees.is_first_reason(closure, before, other, passed)
+      == guarantees.is_first_reason(closure, after, other, passed)
+  }
+
+  prove every passed: PassedOver {
+    if guarantees.names_the_closest(closure, before, other, passed) {
+      guarantees.names_the_closest(closure, after, other, passed)
     }
   }
 }
