@@ -28,23 +28,7 @@ proof fn prospects_compare(
     == is_closer(closure, holders, employee, first.position, second.position)
 }
 
-// If any job of a choice is available, so is its closest, which is a vacancy if that job is.
-proof fn closest_is_no_worse(
-  closure: Closure,
-  holders: Holders,
-  employee: Employee,
-  choice: Choice,
-  job: PositionId,
-  other: PositionId,
-) {
-  require is_closest(closure, holders, employee, choice, job)
-  claim if terms.covers(closure, choice, other)
-      and is_available(closure, holders, employee, other) {
-    is_available(closure, holders, employee, job) and if holders.has(job) { holders.has(other) }
-  }
-}
-
-// So what's best on the shortlist is best among all the jobs that they chose.
+// What's best on the shortlist is best among all the jobs that they chose.
 pub proof fn shortlist_is_enough(
   closure: Closure,
   holders: Holders,
@@ -63,8 +47,7 @@ pub proof fn shortlist_is_enough(
     }
   }
 
-  prove every rank, choice in employee.choices { terms.covers(closure, choice, jobs[rank]) }
-
+  // If any job of a choice is available, so is its closest, which is a vacancy if that job is.
   prove every rank, choice in employee.choices {
     every other, _ in closure.positions {
       if terms.covers(closure, choice, other) and is_available(closure, holders, employee, other) {
@@ -72,8 +55,6 @@ pub proof fn shortlist_is_enough(
           and if holders.has(jobs[rank]) { holders.has(other) }
       }
     }
-  } by {
-    closest_is_no_worse(closure, holders, employee, choice, jobs[rank], other)
   }
 }
 
@@ -89,9 +70,4 @@ pub proof fn reasons_compare(
   require is_reason(closure, holders, employee, second.position, second.reason)
   claim terms.came_closer(closure, first, second)
     == is_closer(closure, holders, employee, first.position, second.position)
-
-  prove stage_reached(closure, holders, employee, first.position)
-    == terms.place_in_order(first.reason)
-  prove stage_reached(closure, holders, employee, second.position)
-    == terms.place_in_order(second.reason)
 }

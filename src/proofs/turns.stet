@@ -96,10 +96,6 @@ proof fn best_choice_lasts(
     guarantees.was_open(closure, before, other, job)
       == guarantees.was_open(closure, after, other, job)
   }
-
-  if theirs is :moves(move) {
-    prove guarantees.is_best_of_kind(closure, after, other, move)
-  }
 }
 
 proof fn best_choices_last(closure: Closure, before: Outcomes, after: Outcomes, id: EmployeeId) {
@@ -176,7 +172,6 @@ proof fn closest_is_named(
       )
     }
   } by {
-    prove choice.is_reason(closure, holders, closure.employees[id], other.position, other.reason)
     choice.reasons_compare(closure, holders, closure.employees[id], other, passed)
   }
 }
@@ -198,12 +193,6 @@ proof fn explanation_lasts(
   prove every passed: PassedOver {
     guarantees.is_first_reason(closure, before, other, passed)
       == guarantees.is_first_reason(closure, after, other, passed)
-  }
-
-  prove every passed: PassedOver {
-    if guarantees.names_the_closest(closure, before, other, passed) {
-      guarantees.names_the_closest(closure, after, other, passed)
-    }
   }
 }
 
