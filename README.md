@@ -2,7 +2,7 @@
 
 A library, with a small command, that settles employees' claims to the remaining jobs when a depot closes.
 
-People who lose their job choose in order of seniority. A job is suitable if they chose it, are qualified for it and can travel to it. Each takes their highest-ranked suitable vacancy. If there's none, they take their highest-ranked suitable job from a junior who isn't protected, and that junior chooses in their own turn. The result gives every move, the protected pay, the chain behind each outcome, and why each higher choice was passed over. NOTES.md has the questions that the spec left open, and how they were decided.
+People who lose their job choose in order of seniority. A job is suitable if they chose it, are qualified for it and can travel to it. Each takes their highest-ranked suitable vacancy. If there's none, they take their highest-ranked suitable job from a junior who isn't protected, and that junior chooses in their own turn. The result gives every move, the protected pay, the chain behind each outcome, and why each higher choice was passed over. A choice is one position, or a kind of job at a depot. NOTES.md has the rules in full.
 
 ## The command
 
@@ -31,22 +31,40 @@ The input is one JSON object, like examples/south.json. It has the id of the `cl
 | `positions` | `depot` | Where the job is. It's for one person, and is vacant if nobody holds it | required |
 | | `pay` | With up to two decimals, in the same currency and period for all | required |
 | | `requires` | Qualifications, all of which are needed | none |
+| | `kind` | Such as `"driver"`. Positions of one kind may differ in pay and requirements | none |
 | `employees` | `position` | The job that they hold now | required |
 | | `service_date` | As `2004-03-01`. The earlier date is the more senior | required |
-| | `choices` | The positions that they'd accept, best first | required |
+| | `choices` | What they'd accept, best first. Each is a position's id, or a `depot` and a `kind` | required |
 | | `qualifications` | What they have | none |
 | | `travel_limit_km` | The farthest that they'll go from their present depot | no limit |
 | | `is_protected` | Nobody may displace them | `false` |
 
-It refuses an unknown field, a repeated id, a depot or position that isn't listed, a position with two holders, and a missing distance from someone with a travel limit to one of their choices, unless that's at the closing depot.
+It refuses an unknown field, a repeated id, a depot or position that isn't listed, a chosen kind that matches no position, a position with two holders, and a missing distance from someone with a travel limit to one of their choices, unless that's at the closing depot.
 
 `--json` prints `outcomes`, keyed by employee, and `chains`, in which each person displaced the next. An `outcome` is `stays`, `moves` or `no_job`, with the fields of `Stay`, `Move` or `NoJob` in src/settlement.stet. A field that's none is left out.
+
+### Choosing a kind of job
+
+A choice of a kind accepts every position of that kind at that depot, all at one rank. Kinds mix freely with ids, as in examples/kinds.json:
+
+    "n3": { "depot": "north", "pay": 650, "kind": "driver" }
+    …
+    "choices": [{ "depot": "north", "kind": "driver" }, "n4"]
+
+Within a kind, a person takes the best-paid vacancy that suits them. To displace, they take the suitable job of the most junior holder whom they may displace, whatever it pays. A kind that's passed over gets one reason, that of the position that they came closest to having:
+
+      ann loses s1 as the depot closes.
+        Can't have lead at north (closest: n-lead2): bob holds it and isn't junior.
+        Chooses driver at north.
+        Takes n3 from eva, at 650.00.
+
+In `--json`, such a move and such an entry in `passed_over` end with a `choice`, which has the `depot` and the `kind`. The entry's `position` is the closest one.
 
 ## The library
 
 Add it to a project with `stet add DIR grocer/depot_jobs`, where DIR is this folder. depot_jobs.stet has all that it offers.
 
-Build a `Closure`, or read one with `read_json`, and call `settle`. It does no input or output, and fails with a `Mistake` if the facts don't fit together. `text_report`, `json_report` and `explain` give what the command prints. Don't read a closure with `json.decode`, which skips a misspelled field such as `is_protectd`.
+Build a `Closure`, or read one with `read_json`, and call `settle`. It does no input or output, and fails with a `Mistake` if the facts don't fit together. `text_report`, `json_report` and `explain` give what the command prints. A `Choice` is `:position("n4")` or `:kind(Frozen.of(KindAtDepot { depot: "north", kind: "driver" }))`. Don't read a closure with `json.decode`, which skips a misspelled field such as `is_protectd`.
 
 ```stet
 import grocer/depot_jobs
@@ -65,7 +83,7 @@ fn main() {
 
 ## What's proved, and what's tested
 
-These are proved of `settle`, for every closure. The claims are worded in src/guarantees.stet and src/terms.stet.
+These are proved of `settle`, for every closure. Someone has chosen a job if they gave its id, or its kind and depot. The claims are worded in src/guarantees.stet and src/terms.stet.
 
 - It always ends without a panic, given enough memory, and refuses a `Closure` only for one of the mistakes above.
 - Every employee appears exactly once, no position has two holders, and nobody is left at the closed depot.
@@ -76,7 +94,9 @@ These are proved of `settle`, for every closure. The claims are worded in src/gu
 - Pay plus protected pay is exactly the higher of the old and the new position's pay.
 - Turns go by service date, and between equal dates by id. The outcomes are listed in that order.
 - Whoever loses their job gets the best choice that earlier turns have left: their highest-ranked suitable vacancy, or else the highest-ranked suitable job whose holder they may displace. They have no job only if there's neither. So a choice that's better by that rule never stays open or goes to a later turn.
-- Every choice above the one that they got, or every choice if they got none, is listed in order with a reason. It's the first in NOTES.md's order that applied on their turn. A qualification that it names is the first that they lack, a distance is the one that the closure gives, and a colleague held that job at the time.
+- Through a kind, they get its best-paid suitable vacancy that's left, and between equals the first by id. Or they get the suitable job of the most junior holder whom they may displace, and between equal dates the last by id.
+- Nobody is displaced through a kind while a more junior, unprotected colleague keeps a job of that kind at that depot which suited the claimant.
+- Every choice above the one that they got, or every choice if they got none, is listed in order with a reason. It's the first in NOTES.md's order that applied on their turn. A qualification that it names is the first that they lack, a distance is the one that the closure gives, and a colleague held that job at the time. For a kind, the position that it names is of that kind at that depot, and is the closest by NOTES.md's rule.
 
 These are proved of `chains` and `chain_behind`, for every settlement. The claims are worded in src/links.stet.
 
@@ -88,4 +108,4 @@ The proofs begin at a `Closure` and stop at a `Settlement` and its chains. They 
 
 Checked at run time: no pay, distance or travel limit is negative, and every date is real.
 
-Only tested: reading the JSON, which mistake a refusal names, the text and JSON reports, `--explain`, and the command with its exit codes. The tests compare jobs, pay, reasons and chains with a separate, slow model on thousands of generated closures, and the reports on hundreds. They also run the built program on a chain of 100,000 people, and the example above in a project of its own.
+Only tested: reading the JSON, which mistake a refusal names, the text and JSON reports, `--explain`, and the command with its exit codes. The tests compare jobs, pay, reasons and chains with a separate, slow model on thousands of generated closures, with kinds and without, and the reports on hundreds. They also run the built program on a chain of 100,000 people and on 10,000 who each choose ten kinds of 100 positions, and the example above in a project of its own.

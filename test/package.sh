@@ -17,3 +17,24 @@ cho: east-driver, plus 0.00
 eva: east-loader, plus 0.00
 ["ann", "bob", "eva"]
 END
+
+# A caller can also give a position a kind, choose it, and see that it was won.
+cat > src/main.stet <<'END'
+import grocer/depot_jobs { KindAtDepot }
+
+const input: [u8] = embed "south.json"
+
+fn main() {
+  var facts = depot_jobs.read_json(input)
+  facts.positions["east-driver"].kind = "driver"
+  facts.employees["cho"].choices = [
+    :position("north-lead"),
+    :kind(Frozen.of(KindAtDepot { depot: "east", kind: "driver" })),
+  ]
+  if depot_jobs.settle(facts).outcomes["cho"] is :moves(move) and move.choice is some(won) {
+    Console.print("{move.to} as {won.kind} at {won.depot}")
+  }
+}
+END
+stet run src/main.stet > out
+echo 'east-driver as driver at east' | diff - out

@@ -1,10 +1,12 @@
 #!/bin/sh
-# Runs the built program, $PROGRAM, on the example.
+# Runs the built program, $PROGRAM, on the examples.
 set -eu
 
 examples=$(dirname "$0")/../examples
-"$PROGRAM" "$examples/south.json" > out
-diff "$examples/south.txt" out
+for name in south kinds; do
+  "$PROGRAM" "$examples/$name.json" > out
+  diff "$examples/$name.txt" out
+done
 
 # Output that's lost to a full disk ends the tool with 3, on a system that can show that.
 if [ -c /dev/full ]; then
