@@ -1,7 +1,7 @@
 # Notes
 
 ## Open questions about the spec
-None.
+- Should a reservation hold even if it costs someone a job? The ticket that added `is_reserved` says that a person passes over a reserved vacancy. But SPEC.md and rules 4, 6 and 12 say that nobody is left without a job, or displaces a colleague, while a vacancy that suits them stays open, and the ticket doesn't lift those. So someone whose only suitable vacancies are reserved is given one, and the reports show it like any other vacancy. To hold it back even then, the owner would have to change SPEC.md and those rules.
 
 ## Rules that must always hold
 1. No position has two holders, and nobody is left at the closed depot.
@@ -11,11 +11,12 @@ None.
 5. Nobody is moved to a job that they didn't choose, by its id or its kind, or that they aren't qualified for or can't travel to.
 6. Nobody displaces a colleague when a vacancy would have suited them.
 7. Nobody who moves is paid less than before.
-8. Turns go by seniority, and each gives the best choice that's left: the highest-ranked suitable vacancy, or else the highest-ranked suitable job whose holder may be displaced. All the positions of a chosen kind share one rank.
+8. Turns go by seniority, and each gives the best choice that's left: the highest-ranked suitable vacancy that isn't reserved, or else the highest-ranked one that is, or else the highest-ranked suitable job whose holder may be displaced. All the positions of a chosen kind share one rank.
 9. Each choice above the one that someone got has a reason, which was true on their turn. For a kind, it's that of the closest position.
 10. The chain behind an outcome has every displacement that led to it, and everyone who lost their job is in exactly one chain.
 11. Nobody is displaced through a kind while a more junior, unprotected colleague keeps a job of that kind at that depot which suited the claimant.
 12. Nobody is left without a job, or displaces anyone, while a vacancy that suits them stays open in a kind that they chose.
+13. Nobody is given a reserved vacancy while an unreserved one among their choices suits them on their turn.
 
 ## Other rules
 - "Vacancies first" applies to each person on their own turn. So a senior person who was displaced chooses before a junior person from the closing depot.
@@ -37,10 +38,12 @@ None.
 - If `--explain` is given twice, the last one counts.
 - Qualifications are checked only for a move. Nobody loses the job that they hold for lack of one.
 - A choice that's repeated, or that's at the closing depot, isn't a mistake. It's passed over like any other.
-- A reason for passing over a choice describes that person's turn, and is the first that applies of: the closing depot, a qualification, distance, a protected holder, a holder who isn't junior, and a vacancy coming first.
+- A reason for passing over a choice describes that person's turn, and is the first that applies of: the closing depot, a qualification, distance, a protected holder, a holder who isn't junior, a vacancy coming first, and being reserved.
 - If someone lacks several qualifications, the reason names the one that the position lists first.
-- Among the positions of a chosen kind that suit them, a person takes the best-paid vacancy, and between equals the id that sorts first as text.
+- Among the positions of a chosen kind that suit them, a person takes the best-paid vacancy that isn't reserved, and between equals the id that sorts first as text. If they're given a reserved one, it's picked in the same way.
 - To displace through a kind, they take the job of the most junior holder whom they may displace, whatever it pays. Between equal service dates, that's the holder whose id sorts last.
 - A choice by id is for that position alone, even if it has a kind. So it can displace someone while a more junior colleague keeps a job of the same kind.
-- A kind's closest position is the one whose reason comes latest in the order above. If several tie on a reason that names a holder, it's the most junior holder's. For other ties, it's the id that sorts first.
+- A kind's closest position is the one whose reason comes latest in the order above. If several tie on a reason that names a holder, it's the most junior holder's. If several are reserved, it's the best paid. For other ties, it's the id that sorts first.
 - A choice of a kind that matches no position is refused, even at the closing depot or from someone who keeps their job.
+- `is_reserved` counts only while a position is vacant. On a filled position it changes nothing, and isn't a mistake. Once someone is given a reserved vacancy, later turns are told of its holder.
+- A reservation is judged on each person's own turn. So a senior person can be sent past a reserved vacancy to an unreserved one, and a junior with no other vacancy then be given it.
