@@ -15,6 +15,7 @@ pub type Obstacle =
   | holder_protected(EmployeeId)
   | holder_not_junior(EmployeeId)
   | vacancy_first(EmployeeId)  // They could displace this holder, but a vacancy suits them.
+  | reserved                   // It's a reserved vacancy, and one that isn't reserved suits them.
 
 pub data PassedOver {
   position: PositionId,  // For a kind, this is its closest position.
@@ -235,8 +236,9 @@ pub fn shortlist(
   jobs
 }
 
-// Returns the shortlist's best suitable vacancy, or else its best job that they may take from the
-// holder.
+// Returns the shortlist's best suitable vacancy that isn't reserved, or else its best one that is,
+// or else its best job that they may take from the holder. So a reservation never costs anyone a
+// job.
 pub fn choose(
   closure: Closure,
   holders: Holders,
@@ -246,7 +248,7 @@ pub fn choose(
   proved require are_employees(closure, holders) and is_shortlist(closure, employee, jobs)
   claim is_entitlement(closure, holders, employee, jobs, result)
 
-  var to_take: PositionId? = none
+  var reserved: PositionId? = none, to_take: PositionId? = none
   spec var take_rank = 0
   for rank, choice in jobs {
     invariant every earlier in 0..rank {
@@ -262,14 +264,16 @@ pub fn choose(
     }
 
     if obstacle(closure, holders, employee, choice) is not none { continue }
-    if not holders.has(choice) { return choice }
-    if to_take is none {
+    if not holders.has(choice) {
+      if not closure.positions[choice].is_reserved { return choice }
+      if reserved is none { reserved = choice }
+    } else if to_take is none {
       to_take = choice
       spec take_rank = rank
     }
   }
 
-  to_take
+  reserved else to_take
 }
 
 // Explains each choice that's ranked above the one that `choose` gave, or all of them if it gave
@@ -292,14 +296,17 @@ pub fn passed_over(
     invariant every earlier in 0..rank { jobs[earlier] != chosen }
 
     if position == chosen { break }
-    reason = obstacle(closure, holders, employee, position) else :vacancy_first(holders[position])
+    reason = obstacle(closure, holders, employee, position)
+      else drawback(closure, holders, position)
+      else panic("they'd have taken a suitable vacancy that isn't reserved")
     passed.push(PassedOver { position, reason, choice: employee.choices[rank].as_kind() })
   }
 
   passed
 }
 
-// A position, and why they'd pass it over. Only a vacancy that suits them has no reason.
+// A position, and why they'd pass it over. Only an unreserved vacancy that suits them has no
+// reason.
 data Prospect { position: read PositionId, reason: Obstacle? }
 
 // Returns the one position that stands for a kind on this turn. If they can have any of its jobs,
@@ -336,8 +343,7 @@ fn prospect(closure: Closure, holders: Holders, employee: Employee, job: Positio
   proved require are_employees(closure, holders) and terms.can_judge(closure, employee, job)
   claim result.position == job and is_prospect(closure, holders, employee, result)
 
-  reason = obstacle(closure, holders, employee, job)
-    else holders.get(job).map(holder => Obstacle.vacancy_first(holder))
+  reason = obstacle(closure, holders, employee, job) else drawback(closure, holders, job)
   Prospect { position: job, reason }
 }
 
@@ -348,7 +354,7 @@ fn Prospect.is_closer_than(self, other: Prospect, closure: Closure) -> Bool {
       > (closure.employees[theirs].service_date, theirs)
   }
 
-  if @reason is none {
+  if @reason is none | some(:reserved) {
     (pay, other_pay) = (closure.positions[@position].pay, closure.positions[other.position].pay)
     if pay != other_pay { return pay > other_pay }
   }
@@ -365,16 +371,23 @@ fn Prospect.stage(self) -> Int {
     some(:holder_protected(_)) => 3
     some(:holder_not_junior(_)) => 4
     some(:vacancy_first(_)) => 5
-    none => 6
+    some(:reserved) => 6
+    none => 7
   }
 }
 
 // Returns the holder that its reason names.
 fn Prospect.holder(self) -> read EmployeeId? {
   match try @reason {
-    :depot_closing | :lacks_qualification(_) | :too_far(_) => none
+    :depot_closing | :lacks_qualification(_) | :too_far(_) | :reserved => none
     :holder_protected(holder) | :holder_not_junior(holder) | :vacancy_first(holder) => holder
   }
+}
+
+// Returns why they'd pass over a job that they could have, if they're given a better one.
+fn drawback(closure: Closure, holders: Holders, job: PositionId) -> Obstacle? {
+  if holders.get(job) is some(holder) { return :vacancy_first(holder) }
+  if closure.positions[job].is_reserved { :reserved } else { none }
 }
 
 fn obstacle(

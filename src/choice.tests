@@ -1,4 +1,4 @@
-import ./samples { closure_of, worker }
+import ./samples { closure_of, reserving, worker }
 
 // Ann, who started in 2005, loses s1. Old is senior to her, Tie started with her, and Kid and Pup
 // are junior. n5, n6 and e1 are vacant.
@@ -187,4 +187,55 @@ test "between jobs that don't suit them, neither pay nor the holder counts" {
   for _, edit position in sample.positions { position.requires = ["van"] }
   sample.positions["n5"].pay = 900
   expect anns_closest(sample, ["n4", "n3", "n5"]) == "n3"
+}
+
+test "a reserved vacancy is passed over for one that isn't, however highly it's ranked" {
+  sample = reserving(["n5"], anns_turn(["n5", "n3", "n6"]))
+  expect anns_job(sample) == "n6"
+  expect anns_reasons(sample) == [
+    PassedOver { position: "n5", reason: :reserved },
+    PassedOver { position: "n3", reason: :vacancy_first("kid") },
+  ]
+}
+
+test "the highest-ranked reserved vacancy comes before displacing anyone, or having no job" {
+  (holders_job, reason) =
+    each(("n3", Obstacle.vacancy_first("kid")), ("n1", Obstacle.holder_not_junior("old")))
+  var sample = reserving(["n5", "n6"], anns_turn([holders_job, "n6", "n5", "e1"]))
+  sample.positions["n5"].pay = 900
+  sample.positions["e1"].requires = ["van"]  // It isn't reserved, but doesn't suit her.
+  expect anns_job(sample) == "n6"
+  expect anns_reasons(sample) == [PassedOver { position: PositionId(holders_job), reason }]
+}
+
+test "a reserved vacancy that doesn't suit them gets that reason, and is never given" {
+  var sample = reserving(["s2", "n5", "e1"], anns_turn(["s2", "n5", "e1"]))
+  sample.positions["n5"].requires = ["van"]
+  sample.employees["ann"].travel_limit_km = 79
+  expect anns_job(sample) is none
+  expect anns_reasons(sample).map(passed => passed.reason)
+    == [Obstacle.depot_closing, Obstacle.lacks_qualification("van"), Obstacle.too_far(80)]
+}
+
+test "the mark changes nothing on a filled position" {
+  expect anns_job(reserving(["n3"], anns_turn(["n3", "n4"]))) == "n3"
+  expect anns_reasons(reserving(["n3"], anns_turn(["n3", "n5"])))
+    == [PassedOver { position: "n3", reason: :vacancy_first("kid") }]
+}
+
+test "a reserved vacancy is closer than any filled job, and less close than an unreserved one" {
+  var sample = reserving(["n5"], anns_turn([]))
+  sample.positions["n5"].pay = 900
+  sample.positions["n3"].pay = 999
+  expect anns_closest(sample, ["n1", "n3", "n5"]) == "n5"
+  expect anns_closest(sample, ["n1", "n3", "n5", "n6"]) == "n6"
+}
+
+test "the closest reserved vacancy is the best paid, and then the first by id as text" {
+  jobs = ["n9", "n10", "n8"]
+  var sample = reserving(jobs, closure_of(["s1", "n9", "n10", "n8"], [("ann", worker("s1", 2005))]))
+  expect anns_closest(sample, jobs) == "n10"
+
+  sample.positions["n9"].pay = 100.01
+  expect anns_closest(sample, jobs) == "n9"
 }

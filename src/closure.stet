@@ -17,7 +17,13 @@ pub type Pay = Money where it >= 0
 pub data Depot { km_to: Map<DepotId, Km> = Map() }
 
 // One job for one person. It's a vacancy if no employee holds it.
-pub data Position { depot: DepotId, pay: Pay, requires: List<Text> = [], kind: Kind? = none }
+pub data Position {
+  depot: DepotId,
+  pay: Pay,
+  requires: List<Text> = [],
+  kind: Kind? = none,
+  is_reserved: Bool = false,  // While it's vacant, any other suitable vacancy is given first.
+}
 
 // Stands for every position of one kind at one depot.
 pub data KindAtDepot { depot: DepotId, kind: Kind }

@@ -116,6 +116,17 @@ test "a number is refused rather than rounded, and so is a null for protection" 
   })
 }
 
+test "is_reserved has to be true or false" with scenarios {
+  with_tool(() => {
+    path = "positions.north-driver.is_reserved"
+    for value in [`"yes"`, `"true"`, `1`] {
+      expect_refusal(`655.50`, `655.50, "is_reserved": ` + value, "{path}: must be true or false")
+    }
+
+    expect_refusal(`655.50`, `655.50, "is_reserved": null`, "{path}: is null")
+  })
+}
+
 test "a closure without a required fact is refused" with scenarios {
   with_tool(() => {
     expect_refusal(example, "", "must be JSON, but is empty")

@@ -111,6 +111,7 @@ table model_order(reason: Obstacle) -> Int {
   :holder_protected(_)    => 4
   :holder_not_junior(_)   => 5
   :vacancy_first(_)       => 6
+  :reserved               => 7
 }
 
 data Model {
@@ -291,6 +292,7 @@ fn model_wording(reason: Obstacle) -> Text {
     :holder_protected(id) => "{id} holds it and is protected"
     :holder_not_junior(id) => "{id} holds it and isn't junior"
     :vacancy_first(id) => "{id} holds it, and a suitable vacancy comes first"
+    :reserved => "it's reserved"
   }
 }
 

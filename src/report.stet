@@ -101,6 +101,7 @@ fn describe_obstacle(obstacle: Obstacle) -> Text {
     :holder_protected(holder) => "{holder} holds it and is protected"
     :holder_not_junior(holder) => "{holder} holds it and isn't junior"
     :vacancy_first(holder) => "{holder} holds it, and a suitable vacancy comes first"
+    :reserved => "it's reserved"
   }
 }
 

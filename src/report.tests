@@ -93,4 +93,5 @@ test reason_json {
   :holder_protected("bob")    => `{"holder_protected":"bob"}`
   :holder_not_junior("bob")   => `{"holder_not_junior":"bob"}`
   :vacancy_first("bob")       => `{"vacancy_first":"bob"}`
+  :reserved                   => `"reserved"`
 }

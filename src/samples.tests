@@ -54,3 +54,8 @@ pub fn closure_of(positions: [Str], employees: [(Str, Employee)]) -> Closure {
   for (id, employee) in employees { sample.employees[EmployeeId(id)] = employee }
   sample
 }
+
+pub fn reserving(positions: [Str], take sample: Closure) -> Closure {
+  for id in positions { sample.positions[PositionId(id)].is_reserved = true }
+  sample
+}

@@ -1,5 +1,5 @@
 import time
-import ./samples { closure_of, kind_at, worker }
+import ./samples { closure_of, kind_at, reserving, worker }
 
 // Returns who holds what afterwards, as in "ann:n1 bob:-".
 fn jobs(sample: Closure) -> Text {
@@ -172,4 +172,21 @@ test "a job that's chosen both ways is won by the higher choice" {
   sample.positions["n1"].kind = "driver"
   :moves(move) = settle(sample).outcomes["ann"] else panic("n1 is vacant")
   expect move.passed_over.is_empty() and (move.choice is none) == by_id_first
+}
+
+test "a reserved vacancy that a senior passed over goes to a junior who has no other, and is then held" {
+  sample = reserving(
+    ["n1"],
+    closure_of(
+      ["s1", "s2", "s3", "n1", "n2"],
+      [
+        ("ann", worker("s1", 2001, ["n1", "n2"])),
+        ("bob", worker("s2", 2002, ["n1", "n2"])),
+        ("cho", worker("s3", 2003, ["n1"])),
+      ],
+    ),
+  )
+  expect jobs(sample) == "ann:n2 bob:n1 cho:-"
+  expect settle(sample).outcomes["cho"] is :no_job(no_job)
+    and no_job.passed_over == [PassedOver { position: "n1", reason: :holder_not_junior("bob") }]
 }

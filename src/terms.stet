@@ -149,12 +149,13 @@ pub spec fn is_first_obstacle(
       and colleague.service_date <= employee.service_date
     :vacancy_first(holder) =>
       suits(closure, employee, job) and may_displace(closure, employee, holder)
+    :reserved => suits(closure, employee, job) and wanted.is_reserved
   }
 }
 
 pub spec fn named_holder(reason: Obstacle) -> EmployeeId? {
   match reason {
-    :depot_closing | :lacks_qualification(_) | :too_far(_) => none
+    :depot_closing | :lacks_qualification(_) | :too_far(_) | :reserved => none
     :holder_protected(holder) | :holder_not_junior(holder) | :vacancy_first(holder) => holder
   }
 }
@@ -167,6 +168,7 @@ pub spec fn place_in_order(reason: Obstacle) -> Int {
     :holder_protected(_) => 3
     :holder_not_junior(_) => 4
     :vacancy_first(_) => 5
+    :reserved => 6
   }
 }
 
