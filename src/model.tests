@@ -62,6 +62,14 @@ fn either_closure(seed: u64, has_kinds: Bool) -> Closure {
   if has_kinds { random_closure_with_kinds(seed) } else { random_closure(seed) }
 }
 
+// The same, but with more vacancies, and about half of all the positions are marked as reserved.
+fn closure_with_reservations(seed: u64, has_kinds: Bool) -> Closure {
+  var sample = either_closure(seed, has_kinds), rng = random.new(seed +% 1)
+  sample.employees.retain((_, _) => rng.below(4) > 0)
+  for _, edit position in sample.positions { position.is_reserved = rng.below(2) == 0 }
+  sample
+}
+
 table model_km(from: Str, to: Str) -> Int {
   "south" | "north" => 30
   "north" | "south" => 30
@@ -125,6 +133,16 @@ fn Model.holder(self, position: PositionId) -> EmployeeId? {
   @jobs.keys().first_where(id => @jobs[id] == position)
 }
 
+// Returns those of these jobs that are vacant and suit them.
+fn Model.vacancies(
+  self,
+  sample: Closure,
+  employee: Employee,
+  jobs: [PositionId],
+) -> List<PositionId> {
+  jobs.filter(job => model_accepts(sample, employee, job) and @holder(job) is none)
+}
+
 // Returns every reason that applies to this choice right now, in the order that NOTES.md gives.
 fn Model.reasons(self, sample: Closure, employee: Employee, wanted: PositionId) -> List<Obstacle> {
   var reasons = List<Obstacle>()
@@ -137,6 +155,13 @@ fn Model.reasons(self, sample: Closure, employee: Employee, wanted: PositionId) 
   km = model_km(Str(sample.positions[employee.position].depot), Str(position.depot))
   if km > (employee.travel_limit_km else 1000) { reasons.push(:too_far(km)) }
 
+  if @holder(wanted) is none
+      and position.is_reserved
+      and @vacancies(sample, employee, model_all_jobs(sample, employee))
+        .any(job => not sample.positions[job].is_reserved) {
+    reasons.push(:reserved)
+  }
+
   other = @holder(wanted) else return reasons
   holder = sample.employees[other]
   if holder.is_protected { reasons.push(:holder_protected(other)) }
@@ -144,8 +169,7 @@ fn Model.reasons(self, sample: Closure, employee: Employee, wanted: PositionId) 
     reasons.push(:holder_not_junior(other))
   }
 
-  if model_all_jobs(sample, employee)
-      .any(job => model_accepts(sample, employee, job) and @holder(job) is none) {
+  if not @vacancies(sample, employee, model_all_jobs(sample, employee)).is_empty() {
     reasons.push(:vacancy_first(other))
   }
 
@@ -169,7 +193,12 @@ fn Model.explain(self, sample: Closure, employee: Employee) -> List<PassedOver> 
 
     latest = reasons.values().map(model_order).max() else panic("a choice matches a position")
     tied = reasons.keys().filter(job => model_order(reasons[job]) == latest)
-    position = if latest < 4 { tied[0] } else { @most_junior(sample, tied) else panic("it's held") }
+    position = match latest {
+      1..=3 => tied[0]
+      4..=6 => @most_junior(sample, tied) else panic("it's held")
+      else => tied.max_by(job => sample.positions[job].pay) else panic("one has that reason")
+    }
+
     passed.push(PassedOver { position, reason: reasons[position], choice: model_kind(choice) })
   }
 
@@ -178,10 +207,12 @@ fn Model.explain(self, sample: Closure, employee: Employee) -> List<PassedOver> 
 
 // Returns the job that they get, and the choice that gives it.
 fn Model.pick(self, sample: Closure, employee: Employee) -> (PositionId, Choice)? {
-  for choice in employee.choices {
-    vacancies = model_jobs(sample, choice)
-      .filter(job => model_accepts(sample, employee, job) and @holder(job) is none)
-    if vacancies.max_by(job => sample.positions[job].pay) is some(job) { return (job, choice) }
+  for is_reserved in [false, true] {
+    for choice in employee.choices {
+      vacancies = @vacancies(sample, employee, model_jobs(sample, choice))
+        .filter(job => sample.positions[job].is_reserved == is_reserved)
+      if vacancies.max_by(job => sample.positions[job].pay) is some(job) { return (job, choice) }
+    }
   }
 
   for choice in employee.choices {
@@ -391,6 +422,38 @@ test "each report is the model's, in full" (seed: u64) {
 test "each report is the model's on fixed closures" {
   has_kinds = each(false, true)
   for seed in 0..500 { expect_same_reports(either_closure(u64(seed), has_kinds)) }
+}
+
+test "outcomes and reports are the model's when vacancies are reserved" (seed: u64) {
+  sample = closure_with_reservations(seed, each(false, true))
+  expect_same_as_model(sample)
+  expect_same_reports(sample)
+}
+
+test "it agrees with the model on fixed closures, many of which pass over or give a reserved vacancy" {
+  has_kinds = each(false, true)
+  var passed_over = 0, given = 0
+  for seed in 0..4000 {
+    sample = closure_with_reservations(u64(seed), has_kinds)
+    expect_same_as_model(sample)
+    if seed < 300 { expect_same_reports(sample) }
+
+    expected = model(sample)
+    passed_over += expected.passed_over.count((_, all) => all.any(one => one.reason is :reserved))
+    given += expected.jobs.count(
+      (_, job) => sample.positions[job].is_reserved
+        and sample.employees.all((_, employee) => employee.position != job)
+    )
+  }
+
+  expect passed_over > 100 and given > 100
+}
+
+test "marking every filled position as reserved changes no outcome" (seed: u64) {
+  sample = either_closure(seed, each(false, true))
+  var marked = copy sample
+  for _, employee in sample.employees { marked.positions[employee.position].is_reserved = true }
+  expect settle(marked).outcomes == settle(sample).outcomes
 }
 
 // Returns each person's job afterwards, or none if the closure is refused.
