@@ -63,3 +63,10 @@ awk 'BEGIN {
 "$PROGRAM" kinds.json > out
 grep -qx 'Moving: 1000. Without a job: 9000. Staying: 0.' out
 test "$(grep -c "k9 at north (closest: n999): e999 holds it and isn't junior" out)" = 9000
+
+# The same, with the first 900 vacancies reserved. The last kind's are filled first, and then those.
+sed '/"kind":"k[0-8]","requires"/s/"requires"/"is_reserved":true,"requires"/' kinds.json > reserved.json
+"$PROGRAM" reserved.json > out
+grep -qx 'Moving: 1000. Without a job: 9000. Staying: 0.' out
+test "$(grep -c "it's reserved" out)" = 900
+test "$(grep -c "k9 at north (closest: n999): e99 holds it and isn't junior" out)" = 9000

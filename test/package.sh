@@ -38,3 +38,21 @@ fn main() {
 END
 stet run src/main.stet > out
 echo 'east-driver as driver at east' | diff - out
+
+# A caller can reserve a vacancy, and see that it was passed over.
+cat > src/main.stet <<'END'
+import grocer/depot_jobs { Position }
+
+const input: [u8] = embed "south.json"
+
+fn main() {
+  var facts = depot_jobs.read_json(input)
+  facts.positions["north-trainee"] = Position { depot: "north", pay: 700, is_reserved: true }
+  facts.employees["cho"].choices = [:position("north-trainee"), :position("east-driver")]
+  if depot_jobs.settle(facts).outcomes["cho"] is :moves(move) {
+    Console.print("{move.to} {move.passed_over[0].reason is :reserved}")
+  }
+}
+END
+stet run src/main.stet > out
+echo 'east-driver true' | diff - out
