@@ -39,8 +39,13 @@ spec fn is_shortlist(closure: Closure, employee: Employee, jobs: [read PositionI
   }
 }
 
-// No available job among their choices beats this one, which they get through this choice. A
-// vacancy beats a filled job, and otherwise rank decides.
+// Jobs are given from the lowest tier: unreserved vacancies, then reserved ones, then filled jobs.
+pub spec fn tier(closure: Closure, holders: Holders, job: PositionId) -> Int {
+  if holders.has(job) { 2 } else if terms.is_reserved(closure, job) { 1 } else { 0 }
+}
+
+// No available job among their choices beats this one, which they get through this choice. The
+// lower tier wins, and otherwise rank decides.
 pub spec fn is_best_job(
   closure: Closure,
   holders: Holders,
@@ -56,11 +61,7 @@ pub spec fn is_best_job(
       every other, _ in closure.positions {
         if terms.covers(closure, other_choice, other)
             and is_available(closure, holders, employee, other) {
-          if holders.has(job) == holders.has(other) {
-            rank <= other_rank
-          } else {
-            holders.has(other)
-          }
+          (tier(closure, holders, job), rank) <= (tier(closure, holders, other), other_rank)
         }
       }
     }
@@ -77,7 +78,7 @@ pub spec fn is_available(
     and if holders.get(job) is some(holder) { may_displace(closure, employee, holder) }
 }
 
-// No other available job on the shortlist beats this one. A vacancy beats a filled job, and
+// No other available job on the shortlist beats this one. The lower tier wins, and
 // otherwise rank decides.
 spec fn is_best_choice(
   closure: Closure,
@@ -89,7 +90,7 @@ spec fn is_best_choice(
   is_available(closure, holders, employee, job) and any rank, listed in jobs {
     listed == job and every other_rank, other in jobs {
       if is_available(closure, holders, employee, other) {
-        if holders.has(job) == holders.has(other) { rank <= other_rank } else { holders.has(other) }
+        (tier(closure, holders, job), rank) <= (tier(closure, holders, other), other_rank)
       }
     }
   }
@@ -109,7 +110,8 @@ spec fn is_entitlement(
   }
 }
 
-// It's the first reason that applies, and anyone whom it names holds the job.
+// It's the first reason that applies, anyone whom it names holds the job, and a reserved one is
+// vacant.
 pub spec fn is_reason(
   closure: Closure,
   holders: Holders,
@@ -121,9 +123,11 @@ pub spec fn is_reason(
 
   terms.is_first_obstacle(closure, employee, job, reason)
     and if terms.named_holder(reason) is some(holder) { holders.get(job) == holder }
+    and if reason is :reserved { not holders.has(job) }
 }
 
-// How far they get towards the job, numbered as its reason is. They get farthest with a vacancy.
+// How far they get towards the job, numbered as its reason is. They get farthest with a vacancy
+// that isn't reserved.
 pub spec fn stage_reached(
   closure: Closure,
   holders: Holders,
@@ -136,7 +140,7 @@ pub spec fn stage_reached(
   }
 
   if not suits(closure, employee, job) { return 2 }
-  holder = holders.get(job) else return 6
+  holder = holders.get(job) else return if terms.is_reserved(closure, job) { 6 } else { 7 }
   if closure.employees.get(holder) is some(colleague) and colleague.is_protected { return 3 }
   if may_displace(closure, employee, holder) { 5 } else { 4 }
 }
@@ -157,7 +161,7 @@ pub spec fn is_closer(
     return terms.goes_before(closure, holders[other], holders[job])
   }
 
-  if stage == 6 { terms.is_better_vacancy(closure, job, other) } else { job < other }
+  if stage >= 6 { terms.is_better_vacancy(closure, job, other) } else { job < other }
 }
 
 // The choice covers the job, and none that's closer.
@@ -190,7 +194,8 @@ pub spec fn are_closest(
   }
 }
 
-// These are their first choices, each with its reason. Only a vacancy that they got comes first.
+// These are their first choices, each with its reason. Only a vacancy that they got comes first,
+// and only an unreserved one comes before a reserved one.
 pub spec fn explains(
   closure: Closure,
   holders: Holders,
@@ -209,6 +214,7 @@ pub spec fn explains(
         passed.position,
       )
       and if passed.reason is :vacancy_first(_) { chosen is some(job) and not holders.has(job) }
+      and if passed.reason is :reserved { chosen is some(job) and tier(closure, holders, job) == 0 }
   }
 }
 
@@ -249,12 +255,25 @@ pub fn choose(
   claim is_entitlement(closure, holders, employee, jobs, result)
 
   var reserved: PositionId? = none, to_take: PositionId? = none
-  spec var take_rank = 0
+  spec var reserved_rank = 0, take_rank = 0
   for rank, choice in jobs {
     invariant every earlier in 0..rank {
       if is_available(closure, holders, employee, jobs[earlier]) {
-        holders.has(jobs[earlier]) and to_take is not none and take_rank <= earlier
+        if holders.has(jobs[earlier]) {
+          to_take is not none and take_rank <= earlier
+        } else {
+          terms.is_reserved(closure, jobs[earlier])
+            and reserved is not none
+            and reserved_rank <= earlier
+        }
       }
+    }
+
+    invariant if reserved is some(job) {
+      0 <= reserved_rank < rank
+        and jobs[reserved_rank] == job
+        and is_available(closure, holders, employee, job)
+        and tier(closure, holders, job) == 1
     }
 
     invariant if to_take is some(job) {
@@ -266,7 +285,10 @@ pub fn choose(
     if obstacle(closure, holders, employee, choice) is not none { continue }
     if not holders.has(choice) {
       if not closure.positions[choice].is_reserved { return choice }
-      if reserved is none { reserved = choice }
+      if reserved is none {
+        reserved = choice
+        spec reserved_rank = rank
+      }
     } else if to_take is none {
       to_take = choice
       spec take_rank = rank
@@ -399,7 +421,8 @@ fn obstacle(
   proved require are_employees(closure, holders) and terms.can_judge(closure, employee, choice)
   claim (result is none) == is_available(closure, holders, employee, choice)
   claim if result is some(reason) {
-    is_reason(closure, holders, employee, choice, reason) and reason is not :vacancy_first(_)
+    is_reason(closure, holders, employee, choice, reason)
+      and reason is not :vacancy_first(_) | :reserved
   }
 
   if job_obstacle(closure, employee, choice) is some(reason) { return reason }
@@ -417,7 +440,7 @@ fn job_obstacle(closure: Closure, employee: Employee, choice: PositionId) -> Obs
   claim (result is none) == suits(closure, employee, choice)
   claim if result is some(reason) {
     terms.is_first_obstacle(closure, employee, choice, reason)
-      and terms.named_holder(reason) is none
+      and reason is :depot_closing | :lacks_qualification(_) | :too_far(_)
   }
 
   position = closure.positions[choice]

@@ -163,7 +163,8 @@ pub spec fn everyone_gets_their_best_choice(closure: Closure, outcomes: Outcomes
   every id, outcome in outcomes { is_best_left(closure, outcomes, id, outcome) }
 }
 
-// A vacancy beats a filled job, and otherwise rank decides. Any job beats having none.
+// An unreserved vacancy beats a reserved one, which beats a filled job, and otherwise rank decides.
+// Any job beats having none.
 pub spec fn is_best_left(
   closure: Closure,
   outcomes: Outcomes,
@@ -182,10 +183,12 @@ pub spec fn is_best_left(
       and every other_rank, choice in employee.choices {
         every other, _ in closure.positions {
           if covers(closure, choice, other) and was_open(closure, outcomes, id, other) {
-            if was_vacant(closure, move.to) == was_vacant(closure, other) {
-              rank <= other_rank
-            } else {
+            if was_vacant(closure, move.to) != was_vacant(closure, other) {
               was_vacant(closure, move.to)
+            } else if was_reserved(closure, move.to) != was_reserved(closure, other) {
+              was_reserved(closure, other)
+            } else {
+              rank <= other_rank
             }
           }
         }
@@ -197,6 +200,7 @@ pub spec fn is_best_left(
 }
 
 // Of the chosen kind's open jobs, they got the best vacancy, or else the most junior holder's job.
+// A reserved vacancy counts only if they got one.
 pub spec fn is_best_of_kind(
   closure: Closure,
   outcomes: Outcomes,
@@ -209,7 +213,9 @@ pub spec fn is_best_of_kind(
   every job, _ in closure.positions {
     if is_of_kind(closure, job, wanted) and was_open(closure, outcomes, id, job) {
       match move.displaces {
-        none => not (was_vacant(closure, job) and terms.is_better_vacancy(closure, job, move.to))
+        none => if was_vacant(closure, job) and terms.is_better_vacancy(closure, job, move.to) {
+          was_reserved(closure, job) and not was_reserved(closure, move.to)
+        }
         some(displaced) => every holder, colleague in closure.employees {
           if colleague.position == job { not goes_before(closure, displaced, holder) }
         }
@@ -238,6 +244,10 @@ pub spec fn was_open(
 
 pub spec fn was_vacant(closure: Closure, job: PositionId) -> Bool {
   every _, employee in closure.employees { employee.position != job }
+}
+
+pub spec fn was_reserved(closure: Closure, job: PositionId) -> Bool {
+  was_vacant(closure, job) and terms.is_reserved(closure, job)
 }
 
 // Someone who goes before this person has moved to the job.
@@ -275,18 +285,22 @@ pub spec fn is_explained(
           and is_first_reason(closure, outcomes, id, passed)
           and names_the_closest(closure, outcomes, id, passed)
           and if passed.reason is :vacancy_first(_) { move.displaces is none }
+          and if passed.reason is :reserved {
+            move.displaces is none and not terms.is_reserved(closure, move.to)
+          }
       }
     :no_job(no_job) => employee.choices.size == no_job.passed_over.size
       and every rank, passed in no_job.passed_over {
         choice_for(passed.position, passed.choice) == employee.choices[rank]
           and is_first_reason(closure, outcomes, id, passed)
           and names_the_closest(closure, outcomes, id, passed)
-          and passed.reason is not :vacancy_first(_)
+          and passed.reason is not :vacancy_first(_) | :reserved
       }
   }
 }
 
-// The reason is the first that applied on their turn, and anyone whom it names held the job then.
+// The reason is the first that applied on their turn, and anyone whom it names held the job then. A
+// reserved job was still vacant.
 pub spec fn is_first_reason(
   closure: Closure,
   outcomes: Outcomes,
@@ -299,6 +313,10 @@ pub spec fn is_first_reason(
     and terms.is_first_obstacle(closure, employee, passed.position, passed.reason)
     and if terms.named_holder(passed.reason) is some(holder) {
       held_on_turn(closure, outcomes, id, passed.position, holder)
+    }
+    and if passed.reason is :reserved {
+      was_vacant(closure, passed.position)
+        and not taken_earlier(closure, outcomes, id, passed.position)
     }
 }
 

@@ -89,6 +89,11 @@ pub spec fn remains(closure: Closure, id: PositionId) -> Bool {
   closure.positions.get(id) is some(position) and position.depot != closure.closing_depot
 }
 
+// The position has the mark, which counts only while it's vacant.
+pub spec fn is_reserved(closure: Closure, id: PositionId) -> Bool {
+  closure.positions.get(id) is some(position) and position.is_reserved
+}
+
 // The position remains, they have all that it requires, and it's within their travel limit.
 pub spec fn suits(closure: Closure, employee: Employee, id: PositionId) -> Bool {
   wanted = closure.positions.get(id) else return false
@@ -120,8 +125,8 @@ pub spec fn is_better_vacancy(closure: Closure, job: PositionId, other: Position
     and (a.pay > b.pay or (a.pay == b.pay and job < other))
 }
 
-// The reason is true, and none applies that comes before it. Whether a holder that it names really
-// holds the job, and whether there's a vacancy, depend on the turn and are left to the caller.
+// The reason is true, and none applies that comes before it. Who holds the job, if anyone, and
+// whether there's another vacancy, depend on the turn and are left to the caller.
 pub spec fn is_first_obstacle(
   closure: Closure,
   employee: Employee,
@@ -173,7 +178,8 @@ pub spec fn place_in_order(reason: Obstacle) -> Int {
 }
 
 // Its reason comes later in the order. A tie goes to the more junior holder if the reasons name
-// holders, and otherwise to the position whose id sorts first.
+// holders, to the better pay if they're reserved, and otherwise to the position whose id sorts
+// first.
 pub spec fn came_closer(closure: Closure, passed: PassedOver, other: PassedOver) -> Bool {
   if place_in_order(passed.reason) != place_in_order(other.reason) {
     return place_in_order(passed.reason) > place_in_order(other.reason)
@@ -181,6 +187,8 @@ pub spec fn came_closer(closure: Closure, passed: PassedOver, other: PassedOver)
 
   if named_holder(passed.reason) is some(junior) and named_holder(other.reason) is some(senior) {
     goes_before(closure, senior, junior)
+  } else if passed.reason is :reserved {
+    is_better_vacancy(closure, passed.position, other.position)
   } else {
     passed.position < other.position
   }

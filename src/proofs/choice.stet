@@ -47,12 +47,12 @@ pub proof fn shortlist_is_enough(
     }
   }
 
-  // If any job of a choice is available, so is its closest, which is a vacancy if that job is.
+  // If any job of a choice is available, so is its closest, and that's in no later tier.
   prove every rank, choice in employee.choices {
     every other, _ in closure.positions {
       if terms.covers(closure, choice, other) and is_available(closure, holders, employee, other) {
         is_available(closure, holders, employee, jobs[rank])
-          and if holders.has(jobs[rank]) { holders.has(other) }
+          and tier(closure, holders, jobs[rank]) <= tier(closure, holders, other)
       }
     }
   }

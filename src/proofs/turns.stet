@@ -151,6 +151,7 @@ proof fn closest_is_named(
   passed: PassedOver,
 ) {
   require is_next(closure, outcomes, id), holders_agree(closure, holders, outcomes)
+  require guarantees.losses_are_fair(closure, outcomes)
   require choice.is_reason(closure, holders, closure.employees[id], passed.position, passed.reason)
   require choice.is_closest(
     closure,
