@@ -140,6 +140,23 @@ pub spec fn no_junior_is_spared(closure: Closure, outcomes: Outcomes) -> Bool {
   }
 }
 
+// If someone is given a reserved vacancy, each unreserved one that they chose and that suits them
+// had gone to an earlier turn.
+pub spec fn reserved_vacancies_come_last(closure: Closure, outcomes: Outcomes) -> Bool {
+  every id, employee in closure.employees {
+    if outcomes.get(id) is some(:moves(move)) and was_reserved(closure, move.to) {
+      every job, position in closure.positions {
+        if chose(closure, employee, job)
+            and suits(closure, employee, job)
+            and was_vacant(closure, job)
+            and not position.is_reserved {
+          taken_earlier(closure, outcomes, id, job)
+        }
+      }
+    }
+  }
+}
+
 pub spec fn found_no_vacancy(outcome: Outcome) -> Bool {
   outcome is :no_job(_) or (outcome is :moves(move) and move.displaces is not none)
 }

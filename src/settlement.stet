@@ -153,6 +153,9 @@ pub fn settle(closure: Closure) -> Settlement {
 
   claim if succeeds { guarantees.reasons_are_right(closure, result.outcomes) }
   claim if succeeds { guarantees.no_junior_is_spared(closure, result.outcomes) }
+  claim if succeeds {
+    guarantees.reserved_vacancies_come_last(closure, result.outcomes)
+  }
 
   var holders = closure.check(), outcomes = Outcomes()
   kinds = closure.kinds()
@@ -181,6 +184,7 @@ pub fn settle(closure: Closure) -> Settlement {
   }
 
   proof juniors_are_not_spared(closure, holders, outcomes)
+  proof reservations_are_kept(closure, outcomes)
   proof links_are_sound(closure, holders, outcomes)
   Settlement { outcomes }
 }

@@ -128,3 +128,9 @@ proof fn juniors_are_not_spared(closure: Closure, holders: Holders, outcomes: Ou
     }
   }
 }
+
+// An unreserved vacancy that was still open would have been a better choice.
+proof fn reservations_are_kept(closure: Closure, outcomes: Outcomes) {
+  require guarantees.everyone_gets_their_best_choice(closure, outcomes)
+  claim guarantees.reserved_vacancies_come_last(closure, outcomes)
+}
