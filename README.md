@@ -2,7 +2,7 @@
 
 A library, with a small command, that settles employees' claims to the remaining jobs when a depot closes.
 
-People who lose their job choose in order of seniority. A job is suitable if they chose it, are qualified for it and can travel to it. Each takes their highest-ranked suitable vacancy. If there's none, they take their highest-ranked suitable job from a junior who isn't protected, and that junior chooses in their own turn. The result gives every move, the protected pay, the chain behind each outcome, and why each higher choice was passed over. A choice is one position, or a kind of job at a depot. NOTES.md has the rules in full.
+People who lose their job choose in order of seniority. A job is suitable if they chose it, are qualified for it and can travel to it. Each takes their highest-ranked suitable vacancy, and a reserved one only if no other suits them. If there's none, they take their highest-ranked suitable job from a junior who isn't protected, and that junior chooses in their own turn. The result gives every move, the protected pay, the chain behind each outcome, and why each higher choice was passed over. A choice is one position, or a kind of job at a depot. NOTES.md has the rules in full.
 
 ## The command
 
@@ -32,6 +32,7 @@ The input is one JSON object, like examples/south.json. It has the id of the `cl
 | | `pay` | With up to two decimals, in the same currency and period for all | required |
 | | `requires` | Qualifications, all of which are needed | none |
 | | `kind` | Such as `"driver"`. Positions of one kind may differ in pay and requirements | none |
+| | `is_reserved` | While it's vacant, it's given only to someone whom no unreserved vacancy suits | `false` |
 | `employees` | `position` | The job that they hold now | required |
 | | `service_date` | As `2004-03-01`. The earlier date is the more senior | required |
 | | `choices` | What they'd accept, best first. Each is a position's id, or a `depot` and a `kind` | required |
@@ -51,7 +52,7 @@ A choice of a kind accepts every position of that kind at that depot, all at one
     …
     "choices": [{ "depot": "north", "kind": "driver" }, "n4"]
 
-Within a kind, a person takes the best-paid vacancy that suits them. To displace, they take the suitable job of the most junior holder whom they may displace, whatever it pays. A kind that's passed over gets one reason, that of the position that they came closest to having:
+Within a kind, a person takes the best-paid vacancy that suits them, leaving reserved ones until last. To displace, they take the suitable job of the most junior holder whom they may displace, whatever it pays. A kind that's passed over gets one reason, that of the position that they came closest to having:
 
       ann loses s1 as the depot closes.
         Can't have lead at north (closest: n-lead2): bob holds it and isn't junior.
@@ -59,6 +60,20 @@ Within a kind, a person takes the best-paid vacancy that suits them. To displace
         Takes n3 from eva, at 650.00.
 
 In `--json`, such a move and such an entry in `passed_over` end with a `choice`, which has the `depot` and the `kind`. The entry's `position` is the closest one.
+
+### Keeping a vacancy back
+
+    "n1": { "depot": "north", "pay": 650, "is_reserved": true }
+
+A person passes over a reserved vacancy, however highly they ranked it, for any unreserved vacancy among their choices that suits them. The mark changes nothing on a filled position.
+
+      ann loses s1 as the depot closes.
+        Can't have n1: it's reserved.
+        Takes the vacancy n2, at 600.00 plus protected pay of 50.00.
+
+In `--json`, the `reason` is `"reserved"`. Someone who isn't qualified for the vacancy, or can't travel to it, is told that instead.
+
+**A reserved vacancy can still be filled.** Nobody goes without a job, or displaces a colleague, while a vacancy that suits them stays open. So someone whose only suitable vacancies are reserved gets the highest-ranked of those, and within a kind the best paid.
 
 ## The library
 
@@ -89,14 +104,15 @@ These are proved of `settle`, for every closure. Someone has chosen a job if the
 - Every employee appears exactly once, no position has two holders, and nobody is left at the closed depot.
 - A job is lost only to the closure, or to a strictly senior colleague who ends up holding it. Nobody protected is displaced.
 - Every move is to a job that the person chose, is qualified for and can travel to.
-- If someone has no job, every job that suits them ends up with a holder who's protected or isn't junior to them. So none stays vacant.
-- If someone displaces a colleague, no vacancy that would have suited them stays open or goes to a junior.
+- If someone has no job, every job that suits them ends up with a holder who's protected or isn't junior to them. So none stays vacant, even if it's reserved.
+- If someone displaces a colleague, no vacancy that would have suited them, reserved or not, stays open or goes to a junior.
+- Nobody is given a reserved vacancy while an unreserved one among their choices suits them on their turn.
 - Pay plus protected pay is exactly the higher of the old and the new position's pay.
 - Turns go by service date, and between equal dates by id. The outcomes are listed in that order.
-- Whoever loses their job gets the best choice that earlier turns have left: their highest-ranked suitable vacancy, or else the highest-ranked suitable job whose holder they may displace. They have no job only if there's neither. So a choice that's better by that rule never stays open or goes to a later turn.
-- Through a kind, they get its best-paid suitable vacancy that's left, and between equals the first by id. Or they get the suitable job of the most junior holder whom they may displace, and between equal dates the last by id.
+- Whoever loses their job gets the best choice that earlier turns have left: their highest-ranked suitable vacancy that isn't reserved, or else the highest-ranked one that is, or else the highest-ranked suitable job whose holder they may displace. They have no job only if there's none of those. So a choice that's better by that rule never stays open or goes to a later turn.
+- Through a kind, they get its best-paid suitable vacancy that's left, counting reserved ones only if it has no other, and between equals the first by id. Or they get the suitable job of the most junior holder whom they may displace, and between equal dates the last by id.
 - Nobody is displaced through a kind while a more junior, unprotected colleague keeps a job of that kind at that depot which suited the claimant.
-- Every choice above the one that they got, or every choice if they got none, is listed in order with a reason. It's the first in NOTES.md's order that applied on their turn. A qualification that it names is the first that they lack, a distance is the one that the closure gives, and a colleague held that job at the time. For a kind, the position that it names is of that kind at that depot, and is the closest by NOTES.md's rule.
+- Every choice above the one that they got, or every choice if they got none, is listed in order with a reason. It's the first in NOTES.md's order that applied on their turn. A qualification that it names is the first that they lack, a distance is the one that the closure gives, and a colleague held that job at the time. A job that's called reserved was still vacant and suited them, and they got an unreserved vacancy. For a kind, the position that it names is of that kind at that depot, and is the closest by NOTES.md's rule.
 
 These are proved of `chains` and `chain_behind`, for every settlement. The claims are worded in src/links.stet.
 
@@ -108,4 +124,4 @@ The proofs begin at a `Closure` and stop at a `Settlement` and its chains. They 
 
 Checked at run time: no pay, distance or travel limit is negative, and every date is real.
 
-Only tested: reading the JSON, which mistake a refusal names, the text and JSON reports, `--explain`, and the command with its exit codes. The tests compare jobs, pay, reasons and chains with a separate, slow model on thousands of generated closures, with kinds and without, and the reports on hundreds. They also run the built program on a chain of 100,000 people and on 10,000 who each choose ten kinds of 100 positions, and the example above in a project of its own.
+Only tested: reading the JSON, which mistake a refusal names, the text and JSON reports, `--explain`, and the command with its exit codes. The tests compare jobs, pay, reasons and chains with a separate, slow model on thousands of generated closures, with and without kinds and reserved vacancies, and the reports on hundreds. They also run the built program on a chain of 100,000 people and on 10,000 who each choose ten kinds of 100 positions, with and without reservations, and the example above in a project of its own.
