@@ -1,7 +1,7 @@
 # Notes
 
 ## Open questions about the spec
-- Should a reservation hold even if it costs someone a job? The ticket that added `is_reserved` says that a person passes over a reserved vacancy. But SPEC.md and rules 4, 6 and 12 say that nobody is left without a job, or displaces a colleague, while a vacancy that suits them stays open, and the ticket doesn't lift those. So someone whose only suitable vacancies are reserved is given one, and the reports show it like any other vacancy. To hold it back even then, the owner would have to change SPEC.md and those rules.
+- Should a reservation hold even against someone whom no other vacancy suits? The ticket that added `is_reserved` says that a person passes over a reserved vacancy. But SPEC.md and rules 4, 6 and 12 say that nobody is left without a job, or displaces a colleague, while a vacancy that suits them stays open, and the ticket doesn't lift those. So someone whose only suitable vacancies are reserved is given one, and the reports show it like any other vacancy. To hold it back even then, the owner would have to change SPEC.md and those rules.
 
 ## Rules that must always hold
 1. No position has two holders, and nobody is left at the closed depot.
@@ -46,4 +46,4 @@
 - A kind's closest position is the one whose reason comes latest in the order above. If several tie on a reason that names a holder, it's the most junior holder's. If several are reserved, it's the best paid. For other ties, it's the id that sorts first.
 - A choice of a kind that matches no position is refused, even at the closing depot or from someone who keeps their job.
 - `is_reserved` counts only while a position is vacant. On a filled position it changes nothing, and isn't a mistake. Once someone is given a reserved vacancy, later turns are told of its holder.
-- A reservation is judged on each person's own turn. So a senior person can be sent past a reserved vacancy to an unreserved one, and a junior with no other vacancy then be given it.
+- A reservation is judged on each person's own turn. So a senior person can be sent past a reserved vacancy to an unreserved one, and a junior with no other vacancy then be given it. A junior who chose only the unreserved one is left without a job, while the reserved one stays open.

@@ -243,8 +243,8 @@ pub fn shortlist(
 }
 
 // Returns the shortlist's best suitable vacancy that isn't reserved, or else its best one that is,
-// or else its best job that they may take from the holder. So a reservation never costs anyone a
-// job.
+// or else its best job that they may take from the holder. So no suitable vacancy stays open
+// while they displace someone or go without a job.
 pub fn choose(
   closure: Closure,
   holders: Holders,

@@ -190,3 +190,12 @@ test "a reserved vacancy that a senior passed over goes to a junior who has no o
   expect settle(sample).outcomes["cho"] is :no_job(no_job)
     and no_job.passed_over == [PassedOver { position: "n1", reason: :holder_not_junior("bob") }]
 }
+
+test "a senior passes over a reserved vacancy even for the only one that a junior chose" {
+  sample = closure_of(
+    ["s1", "s2", "n1", "n2"],
+    [("ann", worker("s1", 2001, ["n1", "n2"])), ("bob", worker("s2", 2002, ["n2"]))],
+  )
+  expect jobs(sample) == "ann:n1 bob:n2"
+  expect jobs(reserving(["n1"], sample)) == "ann:n2 bob:-"
+}
