@@ -183,6 +183,7 @@ pub fn settle(closure: Closure) -> Settlement {
     proof reasons_last(closure, earlier, outcomes, id)
   }
 
+  proof vacancies_came_first(closure, holders, outcomes)  // This keeps the search short.
   proof juniors_are_not_spared(closure, holders, outcomes)
   proof reservations_are_kept(closure, outcomes)
   proof links_are_sound(closure, holders, outcomes)

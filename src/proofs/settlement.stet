@@ -107,6 +107,13 @@ spec fn explains_turn(
   }
 }
 
+// Once everyone has had their turn, each holder who stood in someone's way ends up with that job.
+proof fn vacancies_came_first(closure: Closure, holders: Holders, outcomes: Outcomes) {
+  require guarantees.everyone_appears(closure, outcomes)
+  require holders_agree(closure, holders, outcomes), obstacles_last(closure, holders, outcomes)
+  claim guarantees.vacancies_come_first(closure, outcomes)
+}
+
 // A junior who keeps their job had it on every turn, so it was open to the claimant.
 proof fn juniors_are_not_spared(closure: Closure, holders: Holders, outcomes: Outcomes) {
   require holders_agree(closure, holders, outcomes), guarantees.losses_are_fair(closure, outcomes)
