@@ -98,21 +98,33 @@ fn main() {
 
 ## What's proved, and what's tested
 
-These are proved of `settle`, for every closure. Someone has chosen a job if they gave its id, or its kind and depot. The claims are worded in src/guarantees.stet and src/terms.stet.
+These are proved of `settle`, for every closure. A job *suits* someone if they chose it, by its id or by its kind and depot, are qualified for it and can travel to it, and it isn't at the closing depot. They *may displace* a colleague who isn't protected and has a later service date. The claims are worded in src/guarantees.stet and src/terms.stet.
 
-- It always ends without a panic, given enough memory, and refuses a `Closure` only for one of the mistakes above.
+The result:
+
+- `settle` always ends without a panic, given enough memory.
+- It refuses a closure exactly when it has a depot or position that isn't listed, a chosen kind that matches no position, a position with two holders, or a missing distance as described above.
 - Every employee appears exactly once, no position has two holders, and nobody is left at the closed depot.
-- A job is lost only to the closure, or to a strictly senior colleague who ends up holding it. Nobody protected is displaced.
-- Every move is to a job that the person chose, is qualified for and can travel to.
-- If someone has no job, every job that suits them ends up with a holder who's protected or isn't junior to them. So none stays vacant, even if it's reserved.
-- If someone displaces a colleague, no vacancy that would have suited them, reserved or not, stays open or goes to a junior.
-- Nobody is given a reserved vacancy while an unreserved one among their choices suits them on their turn.
-- Pay plus protected pay is exactly the higher of the old and the new position's pay.
+- A job is lost only to the closure, or to a colleague who may displace its holder and ends up holding it. So nobody protected is displaced.
+- Every move is to a job that suits the person.
+- For someone who moves, pay plus protected pay is exactly the higher of their old and new positions' pay.
+
+Who gets which job:
+
 - Turns go by service date, and between equal dates by id. The outcomes are listed in that order.
-- Whoever loses their job gets the best choice that earlier turns have left: their highest-ranked suitable vacancy that isn't reserved, or else the highest-ranked one that is, or else the highest-ranked suitable job whose holder they may displace. They have no job only if there's none of those. So a choice that's better by that rule never stays open or goes to a later turn.
-- Through a kind, they get its best-paid suitable vacancy that's left, counting reserved ones only if it has no other, and between equals the first by id. Or they get the suitable job of the most junior holder whom they may displace, and between equal dates the last by id.
-- Nobody is displaced through a kind while a more junior, unprotected colleague keeps a job of that kind at that depot which suited the claimant.
-- Every choice above the one that they got, or every choice if they got none, is listed in order with a reason. It's the first in NOTES.md's order that applied on their turn. A qualification that it names is the first that they lack, a distance is the one that the closure gives, and a colleague held that job at the time. A job that's called reserved was still vacant and suited them, and they got an unreserved vacancy. For a kind, the position that it names is of that kind at that depot, and is the closest by NOTES.md's rule.
+- Whoever loses their job gets the best suitable one that earlier turns have left. Unreserved vacancies come first, then reserved ones, then jobs whose holders they may displace. Within each of those groups, their own ranking decides.
+- Within a kind, the best vacancy is the best paid, and between equals the first by id. The best job to take from a colleague is the most junior holder's, and between equal dates that of the holder whose id sorts last.
+- If someone has no job, every job that suits them ends up with a holder whom they may not displace. So none of those stays vacant, even if it's reserved.
+- If someone displaces a colleague, no vacancy that would have suited them, reserved or not, stays open or goes to a junior.
+- Nobody is given a reserved vacancy while an unreserved one suits them on their turn. A reserved vacancy can still be filled, even by the junior of someone who had to pass it over.
+- Nobody is displaced through a kind while a more junior, unprotected colleague keeps a job of that kind at that depot which suited the person who displaced them.
+
+The reasons:
+
+- Each choice that a person ranked above the one that they got is listed in order, with a reason. If they're left without a job, all of their choices are.
+- The reason was true on their turn, as was any qualification, distance or holder that it names. If several reasons applied, it's the first in NOTES.md's order. If they lack several qualifications, it names the first that the position lists.
+- "Reserved" is given only for a job that suited them and was still vacant, and only if they got an unreserved vacancy.
+- For a kind, the reason is that of its closest position, by NOTES.md's rule.
 
 These are proved of `chains` and `chain_behind`, for every settlement. The claims are worded in src/links.stet.
 
@@ -120,8 +132,8 @@ These are proved of `chains` and `chain_behind`, for every settlement. The claim
 - `chain_behind` answers for every employee, and for nobody else. Its chain runs from someone whom nobody displaced to that employee, and each person in it displaced the next.
 - `chains` has one chain for each person at the closing depot, in order of seniority, and each goes on until someone displaces nobody. Everyone who lost their job appears exactly once, and nobody else does.
 
-The proofs begin at a `Closure` and stop at a `Settlement` and its chains. They assume the standard library's claims, as for maps and sorting, not all of which are proved. They show that the code follows the rules as NOTES.md reads them, and not that the staff agreement means the same.
+The proofs cover the work from a `Closure` to a `Settlement` and its chains, and not reading or printing. They rely on Stet's standard library, such as its maps and sorting, not all of which is proved. They show that the code follows the rules in NOTES.md, and not that those rules match the staff agreement.
 
 Checked at run time: no pay, distance or travel limit is negative, and every date is real.
 
-Only tested: reading the JSON, which mistake a refusal names, the text and JSON reports, `--explain`, and the command with its exit codes. The tests compare jobs, pay, reasons and chains with a separate, slow model on thousands of generated closures, with and without kinds and reserved vacancies, and the reports on hundreds. They also run the built program on a chain of 100,000 people and on 10,000 who each choose ten kinds of 100 positions, with and without reservations, and the example above in a project of its own.
+Only tested: reading the JSON (which is what refuses an unknown field or a repeated id), which mistake a refusal names, the text and JSON reports, `--explain`, and the command with its exit codes. The tests compare jobs, pay, reasons and chains with a separate, slow model on thousands of generated closures, with and without kinds and reserved vacancies, and the reports on hundreds. They also run the built program on a chain of 100,000 people and on 10,000 who each choose ten kinds of 100 positions, with and without reservations, and the example above in a project of its own.
