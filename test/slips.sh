@@ -1,0 +1,16 @@
+#!/bin/sh
+# Runs the built program, $PROGRAM, on the closures in slips/, where a small slip could go unnoticed.
+set -eu
+
+cases=$(dirname "$0")/slips
+
+expect_refusal() {
+  status=0
+  "$PROGRAM" "$cases/$1.json" > out 2> errors || status=$?
+  test "$status" = 1
+  test ! -s out
+  echo "depot-jobs: $2" | diff - errors
+}
+
+expect_refusal two-kinds 'the kinds "driver" and "Driver" differ only in capitals or spaces'
+expect_refusal two-qualifications 'the qualifications "van" and "van " differ only in capitals or spaces'
