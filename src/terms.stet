@@ -75,9 +75,36 @@ pub spec fn lists_its_depots(closure: Closure) -> Bool {
     }
 }
 
+// They differ, but only in capitals, spaces at either end, or both.
+pub spec fn are_two_spellings(a: Str, b: Str) -> Bool {
+  a != b and a.trim_chars(" ").lower_ascii() == b.trim_chars(" ").lower_ascii()
+}
+
+pub spec fn is_kind(closure: Closure, name: Str) -> Bool {
+  any _, position in closure.positions { position.kind is some(kind) and Str(kind) == name }
+}
+
+// Some position requires it, or someone has it.
+pub spec fn is_qualification(closure: Closure, name: Text) -> Bool {
+  any _, position in closure.positions { position.requires.has(name) }
+    or any _, employee in closure.employees { employee.qualifications.has(name) }
+}
+
+pub spec fn spells_names_one_way(closure: Closure) -> Bool {
+  opaque
+
+  every a: Text, b: Text {
+    if are_two_spellings(a, b) {
+      not (is_kind(closure, a) and is_kind(closure, b))
+        and not (is_qualification(closure, a) and is_qualification(closure, b))
+    }
+  }
+}
+
 // The closure has none of the mistakes that it can be refused for.
 pub spec fn is_sound(closure: Closure) -> Bool {
-  lists_its_depots(closure)
+  spells_names_one_way(closure)
+    and lists_its_depots(closure)
     and every _, employee in closure.employees { is_complete(closure, employee) }
     and every a, first in closure.employees {
       every b, second in closure.employees { a == b or first.position != second.position }
