@@ -1,6 +1,7 @@
 # Notes
 
 ## Open questions about the spec
+- Should a tab or a no-break space count as a space in rule 14? The owner said "spaces", so only the ordinary one does. A qualification that's pasted with a no-break space at its end is accepted as a different one.
 - Should a reservation hold even against someone whom no other vacancy suits? The ticket that added `is_reserved` says that a person passes over a reserved vacancy. But SPEC.md and rules 4, 6 and 12 say that nobody is left without a job, or displaces a colleague, while a vacancy that suits them stays open, and the ticket doesn't lift those. So someone whose only suitable vacancies are reserved is given one, and the reports show it like any other vacancy. To hold it back even then, the owner would have to change SPEC.md and those rules.
 
 ## Rules that must always hold
@@ -17,6 +18,7 @@
 11. Nobody is displaced through a kind while a more junior, unprotected colleague keeps a job of that kind at that depot which suited the claimant.
 12. Nobody is left without a job, or displaces anyone, while a vacancy that suits them stays open in a kind that they chose.
 13. Nobody is given a reserved vacancy while an unreserved one among their choices suits them on their turn.
+14. No closure is settled in which two positions' kinds, or two qualifications, differ only in capitals (A to Z), spaces at either end, or both.
 
 ## Other rules
 - "Vacancies first" applies to each person on their own turn. So a senior person who was displaced chooses before a junior person from the closing depot.
@@ -30,7 +32,7 @@
 - A person accepts a job only if it's among their choices and within their travel limit. A vacancy that they didn't list is never given to them.
 - Only someone who has lost their job moves. The choices of everyone else are ignored, though they're still checked for mistakes.
 - Nobody is steered to a lower choice to save a junior colleague's job. Seniority decides, even where another arrangement would place more people.
-- Ids, kinds and qualifications are compared exactly, so `Van` isn't `van`.
+- Ids are compared exactly, so `N1` isn't `n1`. So is the kind in a choice: `Driver` matches no position if they all say `driver`.
 - If a distance is given in both directions, the one from the person's present depot counts.
 - The distance within a depot is 0, whatever its `km_to` says.
 - A `travel_limit_km` of `null` means no limit, and a position's `kind` of `null` means that it has none. A pay may be in quotes.

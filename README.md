@@ -42,6 +42,8 @@ The input is one JSON object, like examples/south.json. It has the id of the `cl
 
 It refuses an unknown field, a repeated id, a depot or position that isn't listed, a chosen kind that matches no position, a position with two holders, and a missing distance from someone with a travel limit to one of their choices, unless that's at the closing depot.
 
+It also refuses two positions' kinds, or two qualifications, that differ only in capitals (A to Z), spaces at either end, or both, such as `"driver"` and `"Driver "`. That applies across all depots and staff, even where it can't change the result, and a qualification counts whether it's required or held. A kind is never compared with a qualification, and ids are compared exactly. **It can't recognize any other slip.** A vacancy typed as `drivr` is a kind of its own, and stays open while someone who chose `driver` goes without a job.
+
 `--json` prints `outcomes`, keyed by employee, and `chains`, in which each person displaced the next. An `outcome` is `stays`, `moves` or `no_job`, with the fields of `Stay`, `Move` or `NoJob` in src/settlement.stet. A field that's none is left out.
 
 ### Choosing a kind of job
@@ -103,7 +105,7 @@ These are proved of `settle`, for every closure. A job *suits* someone if they c
 The result:
 
 - `settle` always ends without a panic, given enough memory.
-- It refuses a closure exactly when it has a depot or position that isn't listed, a chosen kind that matches no position, a position with two holders, or a missing distance as described above.
+- It refuses a closure exactly when it has a depot or position that isn't listed, a chosen kind that matches no position, a position with two holders, or, as described above, a missing distance or two spellings of a kind or qualification.
 - Every employee appears exactly once, no position has two holders, and nobody is left at the closed depot.
 - A job is lost only to the closure, or to a colleague who may displace its holder and ends up holding it. So nobody protected is displaced.
 - Every move is to a job that suits the person.

@@ -129,7 +129,7 @@ test "the reason given is the first that applies" {
 test "a qualification is matched exactly" {
   var sample = anns_turn(["n5"])
   sample.positions["n5"].requires = ["van"]
-  sample.employees["ann"].qualifications = ["Van", "van ", "vans"]
+  sample.employees["ann"].qualifications = ["va", "van\t", "vans"]
   expect anns_obstacle(sample, "n5") == :lacks_qualification("van")
 }
 

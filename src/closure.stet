@@ -69,6 +69,8 @@ pub type Mistake =
   | unknown_kind(employee: EmployeeId, wanted: KindChoice)
   | two_holders(position: PositionId, first: EmployeeId, second: EmployeeId)
   | unknown_distance(employee: EmployeeId, from: DepotId, to: DepotId)
+  | kind_spelled_twice(first: Kind, second: Kind)
+  | qualification_spelled_twice(first: Text, second: Text)
 
 pub Mistake is Shown {
   fn text(self) -> Text {
@@ -81,8 +83,16 @@ pub Mistake is Shown {
       :two_holders(position, first, second) => "{first} and {second} both hold {position}"
       :unknown_distance(employee, from, to) =>
         "{employee} has a travel limit, but there's no distance from {from} to {to}"
+      :kind_spelled_twice(first, second) =>
+        "the kinds {describe_spellings(Str(first), Str(second))}"
+      :qualification_spelled_twice(first, second) =>
+        "the qualifications {describe_spellings(first, second)}"
     }
   }
+}
+
+fn describe_spellings(first: Str, second: Str) -> Text {
+  "{json.quote(first)} and {json.quote(second)} differ only in capitals or spaces"
 }
 
 // A distance that's only given one way is the same on the way back.
@@ -120,6 +130,7 @@ pub fn Closure.check(self) -> Map<PositionId, EmployeeId> fails Mistake {
       }
   }
 
+  @check_spellings()
   @check_depots()
 
   kinds = @kinds()
@@ -143,6 +154,66 @@ pub fn Closure.check(self) -> Map<PositionId, EmployeeId> fails Mistake {
   }
 
   holders
+}
+
+fn Closure.check_spellings(self) {
+  claim succeeds == terms.spells_names_one_way(self)
+
+  if find_two_spellings(@kind_names()) is some((first, second)) {
+    fail Mistake.kind_spelled_twice(Kind(first), Kind(second))
+  }
+
+  if find_two_spellings(@qualifications()) is some((first, second)) {
+    fail Mistake.qualification_spelled_twice(first, second)
+  }
+}
+
+fn Closure.kind_names(self) -> Set<Text> {
+  claim every name: Text { result.has(name) == terms.is_kind(self, name) }
+
+  var names = Set<Text>()
+  for _, position in @positions {
+    if position.kind is some(kind) { names.add(Str(kind)) }
+  }
+
+  names
+}
+
+// Returns each qualification that's required or held.
+fn Closure.qualifications(self) -> Set<Text> {
+  claim every name: Text { result.has(name) == terms.is_qualification(self, name) }
+
+  var names = Set<Text>()
+  for _, position in @positions { names.extend(position.requires) }
+  for _, employee in @employees { names.extend(employee.qualifications) }
+  names
+}
+
+// Returns two of the names that differ only in capitals, or in spaces at either end.
+fn find_two_spellings(names: Set<Text>) -> (Text, Text)? {
+  claim if result is some((first, second)) {
+    names.has(first) and names.has(second) and terms.are_two_spellings(first, second)
+  } else {
+    every a in names {
+      every b in names { not terms.are_two_spellings(a, b) }
+    }
+  }
+
+  var spellings = Map<Text, Text>()
+  for name in names {
+    invariant every plain, seen in spellings {
+      names.has(seen) and seen.trim_chars(" ").lower_ascii() == plain
+    }
+
+    invariant every other in names {
+      _rest.has(other) or spellings.get(other.trim_chars(" ").lower_ascii()) == other
+    }
+
+    first = spellings.get_or_insert(name.trim_chars(" ").lower_ascii(), name)
+    if first != name { return (first, name) }
+  }
+
+  none
 }
 
 fn Closure.check_depots(self) {

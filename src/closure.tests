@@ -74,3 +74,53 @@ test "a kind needs a distance, unless it's at the closing depot" {
   sample.employees["ann"].choices.push(:kind(kind_at("driver", "east")))
   expect sample.check() fails Mistake.unknown_distance("ann", "north", "east")
 }
+
+// Returns whether the names are refused as two spellings of one kind.
+fn are_refused(first: Str, second: Str) -> Bool {
+  var kinds = closure_of(["s1", "e1"], [])
+  kinds.positions["s1"].kind = Kind(first)
+  kinds.positions["e1"].kind = Kind(second)
+  _ = kinds.check() catch mistake {
+    expect mistake == :kind_spelled_twice(Kind(first), Kind(second))
+    return true
+  }
+
+  false
+}
+
+test are_refused {
+  "driver", "Driver"          => true
+  "driver", " driver"         => true
+  "DRIVER  ", " driver"       => true
+  "", " "                     => true
+  "driver", "driver"          => false
+  "driver", "drivr"           => false
+  "van driver", "van  driver" => false
+  "driver", "driver\t"        => false
+  "driver", "driver\u{A0}"    => false
+  "école", "École"            => false
+}
+
+test "a qualification has one spelling, whether it's required or held, and even in one list" {
+  var sample = closure_of(["s1", "e1"], [("ann", worker("s1", 2001)), ("bob", worker("e1", 2002))])
+  first_place = each(0..4)
+  for (place, name) in [(first_place, "van"), (each(first_place..4), " Van")] {
+    match place {
+      0 => sample.positions["s1"].requires.push(name)
+      1 => sample.positions["e1"].requires.push(name)
+      2 => sample.employees["ann"].qualifications.push(name)
+      else => sample.employees["bob"].qualifications.push(name)
+    }
+  }
+
+  expect sample.check() fails Mistake.qualification_spelled_twice("van", " Van")
+}
+
+test "a kind isn't compared with a qualification, and ids may differ only in capitals or spaces" {
+  var sample =
+    closure_of(["s1", "s1 "], [("ann", worker("s1", 2001)), ("Ann", worker("s1 ", 2002))])
+  sample.depots["South"] = Depot {}
+  sample.positions["s1"].kind = "Van"
+  sample.positions["s1"].requires = ["van"]
+  expect sample.check().size == 2
+}
