@@ -35,7 +35,8 @@
 - Ids are compared exactly, so `N1` isn't `n1`. So is the kind in a choice: `Driver` matches no position if they all say `driver`.
 - If a distance is given in both directions, the one from the person's present depot counts.
 - The distance within a depot is 0, whatever its `km_to` says.
-- A `travel_limit_km` of `null` means no limit, and a position's `kind` of `null` means that it has none. A pay may be in quotes.
+- A `travel_limit_km` of `null` means no limit, and a position's `kind` of `null` means that it has none.
+- A pay may be in quotes. One without quotes may have an exponent, and then any number of decimals if it comes to whole cents, as `1.200e3` does.
 - A closing depot with no staff isn't a mistake. Everyone stays.
 - If `--explain` is given twice, the last one counts.
 - Qualifications are checked only for a move. Nobody loses the job that they hold for lack of one.

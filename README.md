@@ -40,7 +40,7 @@ The input is one JSON object, like examples/south.json. It has the id of the `cl
 | | `travel_limit_km` | The farthest that they'll go from their present depot | no limit |
 | | `is_protected` | Nobody may displace them | `false` |
 
-It refuses an unknown field, a repeated id, a depot or position that isn't listed, a chosen kind that matches no position, a position with two holders, and a missing distance from someone with a travel limit to one of their choices, unless that's at the closing depot.
+It refuses an unknown field, a repeated id, a pay with more than two digits after its point (even `"1.200"`), a depot or position that isn't listed, a chosen kind that matches no position, a position with two holders, and a missing distance from someone with a travel limit to one of their choices, unless that's at the closing depot.
 
 It also refuses two positions' kinds, or two qualifications, that differ only in capitals (A to Z), spaces at either end, or both, such as `"driver"` and `"Driver "`. That applies across all depots and staff, even where it can't change the result, and a qualification counts whether it's required or held. A kind is never compared with a qualification, and ids are compared exactly. **It can't recognize any other slip.** A vacancy typed as `drivr` is a kind of its own, and stays open while someone who chose `driver` goes without a job.
 
@@ -81,7 +81,7 @@ In `--json`, the `reason` is `"reserved"`. Someone who isn't qualified for the v
 
 Add it to a project with `stet add DIR grocer/depot_jobs`, where DIR is this folder. depot_jobs.stet has all that it offers.
 
-Build a `Closure`, or read one with `read_json`, and call `settle`. It does no input or output, and fails with a `Mistake` if the facts don't fit together. `text_report`, `json_report` and `explain` give what the command prints. A `Choice` is `:position("n4")` or `:kind(Frozen.of(KindAtDepot { depot: "north", kind: "driver" }))`. Don't read a closure with `json.decode`, which skips a misspelled field such as `is_protectd`.
+Build a `Closure`, or read one with `read_json`, and call `settle`. It does no input or output, and fails with a `Mistake` if the facts don't fit together. `text_report`, `json_report` and `explain` give what the command prints. A `Choice` is `:position("n4")` or `:kind(Frozen.of(KindAtDepot { depot: "north", kind: "driver" }))`. Don't read a closure with `json.decode`, which skips a misspelled field such as `is_protectd`, and reads a pay of `"1.200"` as 1.20.
 
 ```stet
 import grocer/depot_jobs
@@ -138,4 +138,4 @@ The proofs cover the work from a `Closure` to a `Settlement` and its chains, and
 
 Checked at run time: no pay, distance or travel limit is negative, and every date is real.
 
-Only tested: reading the JSON (which is what refuses an unknown field or a repeated id), which mistake a refusal names, the text and JSON reports, `--explain`, and the command with its exit codes. The tests compare jobs, pay, reasons and chains with a separate, slow model on thousands of generated closures, with and without kinds and reserved vacancies, and the reports on hundreds. They also run the built program on a chain of 100,000 people and on 10,000 who each choose ten kinds of 100 positions, with and without reservations, and the example above in a project of its own.
+Only tested: reading the JSON (which is what refuses an unknown field, a repeated id or a pay's third decimal), which mistake a refusal names, the text and JSON reports, `--explain`, and the command with its exit codes. The tests compare jobs, pay, reasons and chains with a separate, slow model on thousands of generated closures, with and without kinds and reserved vacancies, and the reports on hundreds. They also run the built program on a chain of 100,000 people and on 10,000 who each choose ten kinds of 100 positions, with and without reservations, and the example above in a project of its own.

@@ -4,6 +4,7 @@ pub module
 import json
 import ./src/choice
 import ./src/closure
+import ./src/input
 import ./src/report
 import ./src/settlement
 import ./src/terms
@@ -36,8 +37,9 @@ pub type Obstacle = choice.Obstacle
 pub type Mistake = closure.Mistake
 
 // Reads a closure in the form that README.md gives. Use this and not `json.decode`, which would
-// skip a misspelled "is_protected" and so let that person be displaced.
-pub fn read_json(source: [u8]) -> Closure fails json.Error { json.decode_strict<Closure>(source) }
+// skip a misspelled "is_protected" and so let that person be displaced, and would read a pay of
+// "1.200" as 1.20.
+pub fn read_json(source: [u8]) -> Closure fails json.Error { input.read_closure(source) }
 
 // Settles everyone's claim, or fails if the facts don't make sense together.
 pub fn settle(facts: Closure) -> Settlement fails Mistake {
