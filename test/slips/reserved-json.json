@@ -1,0 +1,14 @@
+{
+  "closing_depot": "south",
+  "depots": {"south": {"km_to": {"north": 30}}, "north": {}},
+  "positions": {
+    "s1": {"depot": "south", "pay": 650},
+    "s2": {"depot": "south", "pay": 650},
+    "n1": {"depot": "north", "pay": 650, "kind": "driver", "is_reserved": true},
+    "n2": {"depot": "north", "pay": 650, "kind": "driver"}
+  },
+  "employees": {
+    "ann": {"position": "s1", "service_date": "2001-01-01", "choices": [{"depot": "north", "kind": "driver"}]},
+    "bob": {"position": "s2", "service_date": "2020-01-01", "choices": [{"depot": "north", "kind": "driver"}]}
+  }
+}
