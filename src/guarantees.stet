@@ -157,6 +157,13 @@ pub spec fn reserved_vacancies_come_last(closure: Closure, outcomes: Outcomes) -
   }
 }
 
+// A move is marked exactly when it's to a reserved position that nobody held at the start.
+pub spec fn reserved_moves_are_marked(closure: Closure, outcomes: Outcomes) -> Bool {
+  every _, outcome in outcomes {
+    if outcome is :moves(move) { move.was_reserved == was_reserved(closure, move.to) }
+  }
+}
+
 pub spec fn found_no_vacancy(outcome: Outcome) -> Bool {
   outcome is :no_job(_) or (outcome is :moves(move) and move.displaces is not none)
 }

@@ -105,6 +105,11 @@ fn model_all_jobs(sample: Closure, employee: Employee) -> List<PositionId> {
   employee.choices.flat_map(choice => model_jobs(sample, choice))
 }
 
+fn is_reserved_vacancy(sample: Closure, id: PositionId) -> Bool {
+  sample.positions[id].is_reserved
+    and sample.employees.all((_, employee) => employee.position != id)
+}
+
 fn model_kind(choice: Choice) -> KindChoice? {
   match choice {
     :position(_) => none
@@ -307,6 +312,7 @@ fn Model.story(self, sample: Closure, id: EmployeeId) -> Text {
 
   story += match @displaces(id) {
     some(junior) => "    Takes {to} from {junior}"
+    none if is_reserved_vacancy(sample, to) => "    Takes the reserved vacancy {to}"
     none => "    Takes the vacancy {to}"
   }
 
@@ -376,6 +382,7 @@ fn expect_same_as_model(sample: Closure) {
         expect move.pay + move.protected_pay == max(move.pay, sample.positions[from].pay)
         expect move.passed_over == expected.passed_over[id]
         expect move.choice == expected.won_through.get(id)
+        expect move.was_reserved == is_reserved_vacancy(sample, move.to)
       }
       :no_job(no_job) => {
         expect no_job.from == from and no_job.displaced_by == displaced_by
@@ -440,10 +447,7 @@ test "it agrees with the model on fixed closures, many of which pass over or giv
 
     expected = model(sample)
     passed_over += expected.passed_over.count((_, all) => all.any(one => one.reason is :reserved))
-    given += expected.jobs.count(
-      (_, job) => sample.positions[job].is_reserved
-        and sample.employees.all((_, employee) => employee.position != job)
-    )
+    given += expected.jobs.count((_, job) => is_reserved_vacancy(sample, job))
   }
 
   expect passed_over > 100 and given > 100

@@ -21,7 +21,10 @@ pub data Move {
   protected_pay: Pay,         // This is paid on top, so that they earn no less than before.
   passed_over: List<PassedOver>,
   choice: KindChoice? = none,  // This is none if they chose the position by its id.
+  was_reserved: Bool = false,  // They took a vacancy that was reserved.
 }
+
+pub Move is Json { omits_defaults = true }
 
 pub data NoJob { from: PositionId, displaced_by: EmployeeId?, passed_over: List<PassedOver> }
 
@@ -155,6 +158,10 @@ pub fn settle(closure: Closure) -> Settlement {
   claim if succeeds { guarantees.no_junior_is_spared(closure, result.outcomes) }
   claim if succeeds {
     guarantees.reserved_vacancies_come_last(closure, result.outcomes)
+  }
+
+  claim if succeeds {
+    guarantees.reserved_moves_are_marked(closure, result.outcomes)
   }
 
   var holders = closure.check(), outcomes = Outcomes()
