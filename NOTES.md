@@ -2,7 +2,6 @@
 
 ## Open questions about the spec
 - Should a tab or a no-break space count as a space in rule 14? The owner said "spaces", so only the ordinary one does. A qualification that's pasted with a no-break space at its end is accepted as a different one.
-- Should a reservation hold even against someone whom no other vacancy suits? The ticket that added `is_reserved` says that a person passes over a reserved vacancy. But SPEC.md and rules 4, 6 and 12 say that nobody is left without a job, or displaces a colleague, while a vacancy that suits them stays open, and the ticket doesn't lift those. So someone whose only suitable vacancies are reserved is given one, and the reports show it like any other vacancy. To hold it back even then, the owner would have to change SPEC.md and those rules.
 
 ## Rules that must always hold
 1. No position has two holders, and nobody is left at the closed depot.
@@ -17,8 +16,9 @@
 10. The chain behind an outcome has every displacement that led to it, and everyone who lost their job is in exactly one chain.
 11. Nobody is displaced through a kind while a more junior, unprotected colleague keeps a job of that kind at that depot which suited the claimant.
 12. Nobody is left without a job, or displaces anyone, while a vacancy that suits them stays open in a kind that they chose.
-13. Nobody is given a reserved vacancy while an unreserved one among their choices suits them on their turn.
+13. Nobody is given a reserved vacancy while an unreserved one among their choices suits them on their turn. But a reservation gives way to someone whom no unreserved vacancy suits, so rules 4, 6 and 12 cover reserved vacancies too.
 14. No closure is settled in which two positions' kinds, or two qualifications, differ only in capitals (A to Z), spaces at either end, or both.
+15. A move is marked as reserved exactly when it fills a reserved vacancy.
 
 ## Other rules
 - "Vacancies first" applies to each person on their own turn. So a senior person who was displaced chooses before a junior person from the closing depot.

@@ -75,7 +75,12 @@ A person passes over a reserved vacancy, however highly they ranked it, for any 
 
 In `--json`, the `reason` is `"reserved"`. Someone who isn't qualified for the vacancy, or can't travel to it, is told that instead.
 
-**A reserved vacancy can still be filled.** Nobody goes without a job, or displaces a colleague, while a vacancy that suits them stays open. So someone whose only suitable vacancies are reserved gets the highest-ranked of those, and within a kind the best paid.
+**A reserved vacancy can still be filled.** Nobody goes without a job, or displaces a colleague, while a vacancy that suits them stays open. So someone whose only suitable vacancies are reserved gets the highest-ranked of those, and within a kind the best paid. The report says so:
+
+      ann loses s1 as the depot closes.
+        Takes the reserved vacancy n1, at 650.00.
+
+That `Move` has `was_reserved` set. In `--json`, it ends with `"was_reserved": true`, which is left out of every other move.
 
 ## The library
 
@@ -119,6 +124,7 @@ Who gets which job:
 - If someone has no job, every job that suits them ends up with a holder whom they may not displace. So none of those stays vacant, even if it's reserved.
 - If someone displaces a colleague, no vacancy that would have suited them, reserved or not, stays open or goes to a junior.
 - Nobody is given a reserved vacancy while an unreserved one suits them on their turn. A reserved vacancy can still be filled, even by the junior of someone who had to pass it over.
+- A move has `was_reserved` set exactly when it's to a reserved position that nobody held at the start.
 - Nobody is displaced through a kind while a more junior, unprotected colleague keeps a job of that kind at that depot which suited the person who displaced them.
 
 The reasons:

@@ -85,6 +85,8 @@ fn describe_choice(passed: PassedOver) -> Text {
 fn describe_move(move: Move) -> Text {
   job = if move.displaces is some(holder) {
     "{move.to} from {holder}"
+  } else if move.was_reserved {
+    "the reserved vacancy {move.to}"
   } else {
     "the vacancy {move.to}"
   }

@@ -173,6 +173,7 @@ pub fn settle(closure: Closure) -> Settlement {
     invariant holders_agree(closure, holders, outcomes)
     invariant guarantees.losses_are_fair(closure, outcomes)
     invariant guarantees.moves_are_proper(closure, outcomes)
+    invariant guarantees.reserved_moves_are_marked(closure, outcomes)
     invariant obstacles_last(closure, holders, outcomes)
     invariant guarantees.seniors_are_listed_first(closure, outcomes)
     invariant guarantees.everyone_gets_their_best_choice(closure, outcomes)
@@ -240,6 +241,7 @@ fn take_turn(closure: Closure, kinds: Kinds, holders: Holders, id: EmployeeId) -
     protected_pay,
     passed_over,
     choice: kind,
+    was_reserved: not holders.has(to) and closure.positions[to].is_reserved,
   })
 }
 

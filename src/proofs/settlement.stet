@@ -77,6 +77,7 @@ spec fn is_turn(closure: Closure, holders: Holders, id: EmployeeId, outcome: Out
       and closure.positions.get(move.to) is some(after)
       and move.pay == after.pay
       and move.pay + move.protected_pay == max(before.pay, after.pay)
+      and move.was_reserved == (not holders.has(move.to) and after.is_reserved)
     :no_job(no_job) => not keeps_job
       and no_job.from == employee.position
       and (if holder == id { no_job.displaced_by is none } else { no_job.displaced_by == holder })
