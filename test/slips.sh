@@ -24,6 +24,7 @@ expect_refusal two-kinds 'the kinds "driver" and "Driver" differ only in capital
 expect_refusal two-qualifications 'the qualifications "van" and "van " differ only in capitals or spaces'
 expect_refusal quoted-pay 'positions.s1.pay: must have at most 2 digits after the point'
 expect_refusal bare-pay 'positions.n1.pay: must have at most 2 digits after the point'
+expect_refusal blank-id 'the employee id " " is blank'
 
 expect_report reserved
 expect_report reserved-explain --explain bob
