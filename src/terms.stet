@@ -75,6 +75,19 @@ pub spec fn lists_its_depots(closure: Closure) -> Bool {
     }
 }
 
+// It has something other than a space.
+pub spec fn is_written(id: Str) -> Bool {
+  any byte in id.bytes { byte != ' ' }
+}
+
+pub spec fn has_no_blank_id(closure: Closure) -> Bool {
+  opaque
+
+  every id, _ in closure.depots { is_written(Str(id)) }
+    and every id, _ in closure.positions { is_written(Str(id)) }
+    and every id, _ in closure.employees { is_written(Str(id)) }
+}
+
 // They differ, but only in capitals, spaces at either end, or both.
 pub spec fn are_two_spellings(a: Str, b: Str) -> Bool {
   a != b and a.trim_chars(" ").lower_ascii() == b.trim_chars(" ").lower_ascii()
@@ -103,7 +116,8 @@ pub spec fn spells_names_one_way(closure: Closure) -> Bool {
 
 // The closure has none of the mistakes that it can be refused for.
 pub spec fn is_sound(closure: Closure) -> Bool {
-  spells_names_one_way(closure)
+  has_no_blank_id(closure)
+    and spells_names_one_way(closure)
     and lists_its_depots(closure)
     and every _, employee in closure.employees { is_complete(closure, employee) }
     and every a, first in closure.employees {
