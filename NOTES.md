@@ -1,7 +1,7 @@
 # Notes
 
 ## Open questions about the spec
-- Should a tab or a no-break space count as a space in rule 14? The owner said "spaces", so only the ordinary one does. A qualification that's pasted with a no-break space at its end is accepted as a different one.
+- Should a tab or a no-break space count as a space in rules 14 and 16? The owner said "spaces", so only the ordinary one does. A qualification that's pasted with a no-break space at its end is accepted as a different one, and an id that's only a tab isn't blank.
 
 ## Rules that must always hold
 1. No position has two holders, and nobody is left at the closed depot.
@@ -19,6 +19,7 @@
 13. Nobody is given a reserved vacancy while an unreserved one among their choices suits them on their turn. But a reservation gives way to someone whom no unreserved vacancy suits, so rules 4, 6 and 12 cover reserved vacancies too.
 14. No closure is settled in which two positions' kinds, or two qualifications, differ only in capitals (A to Z), spaces at either end, or both.
 15. A move is marked as reserved exactly when it fills a reserved vacancy.
+16. No closure is settled in which the id of an employee, position or depot is empty or only spaces.
 
 ## Other rules
 - "Vacancies first" applies to each person on their own turn. So a senior person who was displaced chooses before a junior person from the closing depot.

@@ -40,7 +40,7 @@ The input is one JSON object, like examples/south.json. It has the id of the `cl
 | | `travel_limit_km` | The farthest that they'll go from their present depot | no limit |
 | | `is_protected` | Nobody may displace them | `false` |
 
-It refuses an unknown field, a repeated id, a pay with more than two digits after its point (even `"1.200"`), a depot or position that isn't listed, a chosen kind that matches no position, a position with two holders, and a missing distance from someone with a travel limit to one of their choices, unless that's at the closing depot.
+It refuses an unknown field, a repeated id, a blank id (empty or only spaces), a pay with more than two digits after its point (even `"1.200"`), a depot or position that isn't listed, a chosen kind that matches no position, a position with two holders, and a missing distance from someone with a travel limit to one of their choices, unless that's at the closing depot.
 
 It also refuses two positions' kinds, or two qualifications, that differ only in capitals (A to Z), spaces at either end, or both, such as `"driver"` and `"Driver "`. That applies across all depots and staff, even where it can't change the result, and a qualification counts whether it's required or held. A kind is never compared with a qualification, and ids are compared exactly. **It can't recognize any other slip.** A vacancy typed as `drivr` is a kind of its own, and stays open while someone who chose `driver` goes without a job.
 
@@ -110,7 +110,7 @@ These are proved of `settle`, for every closure. A job *suits* someone if they c
 The result:
 
 - `settle` always ends without a panic, given enough memory.
-- It refuses a closure exactly when it has a depot or position that isn't listed, a chosen kind that matches no position, a position with two holders, or, as described above, a missing distance or two spellings of a kind or qualification.
+- It refuses a closure exactly when it has a blank id, a depot or position that isn't listed, a chosen kind that matches no position, a position with two holders, or, as described above, a missing distance or two spellings of a kind or qualification.
 - Every employee appears exactly once, no position has two holders, and nobody is left at the closed depot.
 - A job is lost only to the closure, or to a colleague who may displace its holder and ends up holding it. So nobody protected is displaced.
 - Every move is to a job that suits the person.

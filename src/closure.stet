@@ -71,6 +71,9 @@ pub type Mistake =
   | unknown_distance(employee: EmployeeId, from: DepotId, to: DepotId)
   | kind_spelled_twice(first: Kind, second: Kind)
   | qualification_spelled_twice(first: Text, second: Text)
+  | blank_depot(DepotId)
+  | blank_position(PositionId)
+  | blank_employee(EmployeeId)
 
 pub Mistake is Shown {
   fn text(self) -> Text {
@@ -87,6 +90,9 @@ pub Mistake is Shown {
         "the kinds {describe_spellings(Str(first), Str(second))}"
       :qualification_spelled_twice(first, second) =>
         "the qualifications {describe_spellings(first, second)}"
+      :blank_depot(id) => "the depot id \"{id}\" is blank"
+      :blank_position(id) => "the position id \"{id}\" is blank"
+      :blank_employee(id) => "the employee id \"{id}\" is blank"
     }
   }
 }
@@ -130,6 +136,7 @@ pub fn Closure.check(self) -> Map<PositionId, EmployeeId> fails Mistake {
       }
   }
 
+  @check_ids()
   @check_spellings()
   @check_depots()
 
@@ -155,6 +162,25 @@ pub fn Closure.check(self) -> Map<PositionId, EmployeeId> fails Mistake {
 
   holders
 }
+
+fn Closure.check_ids(self) {
+  claim succeeds == terms.has_no_blank_id(self)
+
+  for id, _ in @depots {
+    if is_blank(Str(id)) { fail Mistake.blank_depot(id) }
+  }
+
+  for id, _ in @positions {
+    if is_blank(Str(id)) { fail Mistake.blank_position(id) }
+  }
+
+  for id, _ in @employees {
+    if is_blank(Str(id)) { fail Mistake.blank_employee(id) }
+  }
+}
+
+// `Str.is_blank` would also count tabs and other whitespace, which the rule doesn't name.
+fn is_blank(id: Str) -> Bool { id.bytes.all(byte => byte == ' ') }
 
 fn Closure.check_spellings(self) {
   claim succeeds == terms.spells_names_one_way(self)

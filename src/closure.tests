@@ -124,3 +124,27 @@ test "a kind isn't compared with a qualification, and ids may differ only in cap
   sample.positions["s1"].requires = ["van"]
   expect sample.check().size == 2
 }
+
+// Returns why a closure is refused when one more depot, position or employee has this id.
+fn refusal_with(list: Str, id: Str) -> Text? {
+  var sample = closure_of(["s1"], [])
+  match list {
+    "depots" => sample.depots[DepotId(id)] = Depot {}
+    "positions" => sample.positions[PositionId(id)] = job("north")
+    else => sample.employees[EmployeeId(id)] = worker("s1", 2001)
+  }
+
+  _ = sample.check() catch mistake { return "{mistake}" }
+  none
+}
+
+test "a blank id is refused, even if nothing refers to it" {
+  id = each("", " ", "   ")
+  expect refusal_with("depots", id) == "the depot id \"{id}\" is blank"
+  expect refusal_with("positions", id) == "the position id \"{id}\" is blank"
+  expect refusal_with("employees", id) == "the employee id \"{id}\" is blank"
+}
+
+test "an id that has anything but spaces isn't blank" {
+  expect refusal_with(each("depots", "positions", "employees"), each(" x ", "0", "\t")) is none
+}
