@@ -56,3 +56,33 @@ fn main() {
 END
 stet run src/main.stet > out
 echo 'east-driver true' | diff - out
+
+# A caller sees when a reserved vacancy is filled, and can't settle a slip that it built by hand.
+cat > src/main.stet <<'END'
+import grocer/depot_jobs { Closure, Position }
+
+const input: [u8] = embed "south.json"
+
+fn print_chos_move(facts: Closure) {
+  settled = depot_jobs.settle(facts) catch mistake { return Console.print("{mistake}") }
+  if settled.outcomes["cho"] is :moves(move) { Console.print("{move.to} {move.was_reserved}") }
+}
+
+fn main() {
+  var facts = depot_jobs.read_json(input)
+  print_chos_move(facts)
+  facts.positions["east-driver"].is_reserved = true
+  print_chos_move(facts)
+  facts.employees["cho"].qualifications.push("Forklift")
+  print_chos_move(facts)
+  facts.positions[""] = Position { depot: "north", pay: 700 }
+  print_chos_move(facts)
+}
+END
+stet run src/main.stet > out
+diff - out <<'END'
+east-driver false
+east-driver true
+the qualifications "forklift" and "Forklift" differ only in capitals or spaces
+the position id "" is blank
+END
