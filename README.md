@@ -40,6 +40,8 @@ The input is one JSON object, like examples/south.json. It has the id of the `cl
 | | `travel_limit_km` | The farthest that they'll go from their present depot | no limit |
 | | `is_protected` | Nobody may displace them | `false` |
 
+**The holder of every listed position has to be in `employees` too, even if they stay.** Otherwise their job counts as a vacancy, and can be given away whatever their seniority or protection. The program can't tell that someone was left out, so it gives no warning, and they don't appear in the report.
+
 It refuses an unknown field, a repeated id, a blank id (empty or only spaces), a pay with more than two digits after its point (even `"1.200"`), a depot or position that isn't listed, a chosen kind that matches no position, a position with two holders, and a missing distance from someone with a travel limit to one of their choices, unless that's at the closing depot.
 
 It also refuses two positions' kinds, or two qualifications, that differ only in capitals (A to Z), spaces at either end, or both, such as `"driver"` and `"Driver "`. That applies across all depots and staff, even where it can't change the result, and a qualification counts whether it's required or held. A kind is never compared with a qualification, and ids are compared exactly. **It can't recognize any other slip.** A vacancy typed as `drivr` is a kind of its own, and stays open while someone who chose `driver` goes without a job.

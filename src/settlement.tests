@@ -199,3 +199,12 @@ test "a senior passes over a reserved vacancy even for the only one that a junio
   expect jobs(sample) == "ann:n1 bob:n2"
   expect jobs(reserving(["n1"], sample)) == "ann:n2 bob:-"
 }
+
+test "a position whose holder is left out is a vacancy" {
+  bob = closure.Employee { ..worker("n1", 2020), is_protected: true }
+  var sample = closure_of(["s1", "n1"], [("ann", worker("s1", 2001, ["n1"])), ("bob", bob)])
+  expect jobs(sample) == "ann:- bob:n1"
+
+  sample.employees.swap_remove("bob")
+  expect jobs(sample) == "ann:n1"
+}
