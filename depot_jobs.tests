@@ -2,15 +2,11 @@
 
 // Returns a closure in JSON, with each of its numbers written as it's given.
 fn closure_json(pay: Str = "650", km: Str = "30", travel_limit: Str = "40") -> Text {
-  `{"closing_depot": "south", "depots": {"south": {"km_to": {"north": `
-    + km
-    + `}}, "north": {}},`
-    + `"positions": {"s1": {"depot": "south", "pay": 650}, "n1": {"depot": "north", "pay": `
-    + pay
-    + `}}, "employees": {"ann": {"position": "s1", "service_date": "2001-01-01", "choices": [],`
-    + `"travel_limit_km": `
-    + travel_limit
-    + `}}}`
+  template =
+    `{"closing_depot": "south", "depots": {"south": {"km_to": {"north": KM}}, "north": {}},`
+      + `"positions": {"n1": {"depot": "north", "pay": PAY}}, "employees": {"ann": {"position": "n1",`
+      + `"service_date": "2001-01-01", "choices": [], "travel_limit_km": LIMIT}}}`
+  template.replace("PAY", pay).replace("KM", km).replace("LIMIT", travel_limit)
 }
 
 // Returns none if it's refused.

@@ -76,7 +76,7 @@ test "a kind needs a distance, unless it's at the closing depot" {
 }
 
 // Returns whether the names are refused as two spellings of one kind.
-fn are_refused(first: Str, second: Str) -> Bool {
+fn are_refused_as_kinds(first: Str, second: Str) -> Bool {
   var kinds = closure_of(["s1", "e1"], [])
   kinds.positions["s1"].kind = Kind(first)
   kinds.positions["e1"].kind = Kind(second)
@@ -88,7 +88,7 @@ fn are_refused(first: Str, second: Str) -> Bool {
   false
 }
 
-test are_refused {
+test are_refused_as_kinds {
   "driver", "Driver"          => true
   "driver", " driver"         => true
   "DRIVER  ", " driver"       => true
