@@ -42,9 +42,9 @@ The input is one JSON object, like examples/south.json. It has the id of the `cl
 
 **The holder of every listed position has to be in `employees` too, even if they stay.** Otherwise their job counts as a vacancy, and can be given away whatever their seniority or protection. The program can't tell that someone was left out, so it gives no warning, and they don't appear in the report.
 
-It refuses an unknown field, a repeated id, a blank id (empty or only spaces), a pay with more than two digits after its point (even `"1.200"`), a depot or position that isn't listed, a chosen kind that matches no position, a position with two holders, and a missing distance from someone with a travel limit to one of their choices, unless that's at the closing depot.
+It refuses an unknown field, a repeated id, a blank id (empty or only spaces), a pay with more than two digits after its point and no exponent (even `"1.200"`), a depot or position that isn't listed, a chosen kind that matches no position, a position with two holders, and a missing distance from someone with a travel limit to one of their choices, unless that's at the closing depot.
 
-It also refuses two positions' kinds, or two qualifications, that differ only in capitals (A to Z), spaces at either end, or both, such as `"driver"` and `"Driver "`. That applies across all depots and staff, even where it can't change the result, and a qualification counts whether it's required or held. A kind is never compared with a qualification, and ids are compared exactly. **It can't recognize any other slip.** A vacancy typed as `drivr` is a kind of its own, and stays open while someone who chose `driver` goes without a job.
+It also refuses two positions' kinds, or two qualifications, that differ only in capitals (A to Z), spaces at either end, or both, such as `"driver"` and `"Driver "`. That applies across all depots and staff, even where it can't change the result, and a qualification counts whether it's required or held. A kind is never compared with a qualification, and ids are compared exactly. **It can't recognize any other slip in a name.** A vacancy typed as `drivr` has a kind of its own, and can stay open while someone who chose `driver` goes without a job.
 
 `--json` prints `outcomes`, keyed by employee, and `chains`, in which each person displaced the next. An `outcome` is `stays`, `moves` or `no_job`, with the fields of `Stay`, `Move` or `NoJob` in src/settlement.stet. A field that's none is left out.
 

@@ -1,5 +1,7 @@
 # Reviews
 
+Each review describes the program as it was then. The owner has since decided cases 1 to 11: a filled reserved vacancy is reported (1), the inputs in 4 and 9 are refused, README.md warns of 11, and the rest stay as they are.
+
 ## 2027-01-09, at 2cf7b71
 No bug was found.
 
