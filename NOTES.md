@@ -1,8 +1,5 @@
 # Notes
 
-## Open questions about the spec
-- Should a tab or a no-break space count as a space in rules 14 and 16? The owner said "spaces", so only the ordinary one does. A qualification that's pasted with a no-break space at its end is accepted as a different one, and an id that's only a tab isn't blank.
-
 ## Rules that must always hold
 1. No position has two holders, and nobody is left at the closed depot.
 2. Every employee appears exactly once in the result.

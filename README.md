@@ -44,7 +44,7 @@ The input is one JSON object, like examples/south.json. It has the id of the `cl
 
 It refuses an unknown field, a repeated id, a blank id (empty or only spaces), a pay with more than two digits after its point and no exponent (even `"1.200"`), a depot or position that isn't listed, a chosen kind that matches no position, a position with two holders, and a missing distance from someone with a travel limit to one of their choices, unless that's at the closing depot.
 
-It also refuses two positions' kinds, or two qualifications, that differ only in capitals (A to Z), spaces at either end, or both, such as `"driver"` and `"Driver "`. That applies across all depots and staff, even where it can't change the result, and a qualification counts whether it's required or held. A kind is never compared with a qualification, and ids are compared exactly. **It can't recognize any other slip in a name.** A vacancy typed as `drivr` has a kind of its own, and can stay open while someone who chose `driver` goes without a job.
+It also refuses two positions' kinds, or two qualifications, that differ only in capitals (A to Z), spaces at either end, or both, such as `"driver"` and `"Driver "`. That applies across all depots and staff, even where it can't change the result, and a qualification counts whether it's required or held. A kind is never compared with a qualification, and ids are compared exactly. **It can't recognize any other slip in a name.** A vacancy typed as `drivr` has a kind of its own, and can stay open while someone who chose `driver` goes without a job. Only the ordinary space counts as a space, and a tab or a no-break space doesn't. So `van` with one of those at its end is a different qualification, and an id that's only a tab isn't blank.
 
 `--json` prints `outcomes`, keyed by employee, and `chains`, in which each person displaced the next. An `outcome` is `stays`, `moves` or `no_job`, with the fields of `Stay`, `Move` or `NoJob` in src/settlement.stet. A field that's none is left out.
 
