@@ -15,6 +15,7 @@ expect_refusal() {
 }
 
 # JSON that can't be read as a closure.
+expect_refusal unknown-field "employees.bob.is_protectd: line 10: is_protectd isn't allowed here. Did you mean is_protected?"
 expect_refusal reserved-not-a-bool 'positions.n1.is_reserved: must be true or false'
 expect_refusal quoted-pay 'positions.s1.pay: must have at most 2 digits after the point'
 expect_refusal bare-pay 'positions.n1.pay: must have at most 2 digits after the point'
@@ -24,4 +25,5 @@ expect_refusal blank-id 'the employee id " " is blank'
 expect_refusal two-kinds 'the kinds "driver" and "Driver" differ only in capitals or spaces'
 expect_refusal two-qualifications 'the qualifications "van" and "van " differ only in capitals or spaces'
 expect_refusal unknown-kind "bob chooses Driver at north, but there's no such position"
+expect_refusal two-holders 'ann and bob both hold s1'
 expect_refusal no-distance "ann has a travel limit, but there's no distance from south to east"

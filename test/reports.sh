@@ -13,6 +13,13 @@ expect_report() {
   diff "$cases/$name.out" out
 }
 
+# Choices by id, with nothing reserved.
+expect_report basics/seniority
+expect_report basics/distances
+expect_report basics/repeated-choice
+expect_report basics/odd-values
+expect_report basics/explain-stay --explain bob
+
 # Choices of a kind of job.
 expect_report kinds/vacancies
 expect_report kinds/juniors
@@ -32,6 +39,7 @@ expect_report reserved/json --json
 # Reserved vacancies that are filled. In the first, Ann would otherwise displace Eva, and Bob would
 # have no job, while a vacancy stayed open.
 expect_report reserved/last-resort
+expect_report reserved/rank-before-pay
 expect_report reserved/filled
 expect_report reserved/filled-explain --explain bob
 expect_report reserved/filled-json --json

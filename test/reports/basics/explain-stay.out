@@ -1,0 +1,1 @@
+  bob keeps n1.

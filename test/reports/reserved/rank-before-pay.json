@@ -1,0 +1,14 @@
+{
+  "closing_depot": "south",
+  "depots": {"south": {"km_to": {"north": 30}}, "north": {}},
+  "positions": {
+    "s1": {"depot": "south", "pay": 650},
+    "n1": {"depot": "north", "pay": 650},
+    "n2": {"depot": "north", "pay": 500, "is_reserved": true},
+    "n3": {"depot": "north", "pay": 900, "is_reserved": true}
+  },
+  "employees": {
+    "ann": {"position": "s1", "service_date": "2001-01-01", "choices": ["n1", "n2", "n3"]},
+    "bob": {"position": "n1", "service_date": "2020-01-01", "choices": []}
+  }
+}
