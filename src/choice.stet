@@ -1,5 +1,9 @@
 // One person's turn: which of their choices they can have, and which one they get.
-part proofs/choice
+//
+// A turn has three steps. `shortlist` brings each choice down to one position, `choose` picks from
+// those, and `passed_over` says why they didn't get one that they ranked higher. The spec functions
+// that the claims use are in proofs/.
+part proofs/choice, proofs/closest
 
 import ./closure { Choice, Closure, Employee, EmployeeId, KindChoice, Kinds, Km, PositionId }
 import ./terms { may_displace, suits }
@@ -21,201 +25,6 @@ pub data PassedOver {
   position: PositionId,  // For a kind, this is its closest position.
   reason: Obstacle,
   choice: KindChoice? = none,  // This is none if they chose the position by its id.
-}
-
-// What a checked closure gives each turn.
-pub spec fn is_ready(closure: Closure, holders: Holders, employee: Employee) -> Bool {
-  terms.is_complete(closure, employee) and are_employees(closure, holders)
-}
-
-spec fn are_employees(closure: Closure, holders: Holders) -> Bool {
-  every _, holder in holders { closure.employees.has(holder) }
-}
-
-// There's one job for each of their choices, in order.
-spec fn is_shortlist(closure: Closure, employee: Employee, jobs: [read PositionId]) -> Bool {
-  jobs.size == employee.choices.size and every rank, job in jobs {
-    terms.covers(closure, employee.choices[rank], job) and terms.can_judge(closure, employee, job)
-  }
-}
-
-// Jobs are given from the lowest tier: unreserved vacancies, then reserved ones, then filled jobs.
-pub spec fn tier(closure: Closure, holders: Holders, job: PositionId) -> Int {
-  if holders.has(job) { 2 } else if terms.is_reserved(closure, job) { 1 } else { 0 }
-}
-
-// No available job among their choices beats this one, which they get through this choice. The
-// lower tier wins, and otherwise rank decides.
-pub spec fn is_best_job(
-  closure: Closure,
-  holders: Holders,
-  employee: Employee,
-  choice: Choice,
-  job: PositionId,
-) -> Bool {
-  terms.covers(closure, choice, job)
-    and is_closest(closure, holders, employee, choice, job)
-    and is_available(closure, holders, employee, job)
-    and employee.choices.find(choice) is some(rank)
-    and every other_rank, other_choice in employee.choices {
-      every other, _ in closure.positions {
-        if terms.covers(closure, other_choice, other)
-            and is_available(closure, holders, employee, other) {
-          (tier(closure, holders, job), rank) <= (tier(closure, holders, other), other_rank)
-        }
-      }
-    }
-}
-
-// The job suits them, and it's either vacant or held by someone whom they may displace.
-pub spec fn is_available(
-  closure: Closure,
-  holders: Holders,
-  employee: Employee,
-  job: PositionId,
-) -> Bool {
-  suits(closure, employee, job)
-    and if holders.get(job) is some(holder) { may_displace(closure, employee, holder) }
-}
-
-// No other available job on the shortlist beats this one. The lower tier wins, and
-// otherwise rank decides.
-spec fn is_best_choice(
-  closure: Closure,
-  holders: Holders,
-  employee: Employee,
-  jobs: [read PositionId],
-  job: PositionId,
-) -> Bool {
-  is_available(closure, holders, employee, job) and any rank, listed in jobs {
-    listed == job and every other_rank, other in jobs {
-      if is_available(closure, holders, employee, other) {
-        (tier(closure, holders, job), rank) <= (tier(closure, holders, other), other_rank)
-      }
-    }
-  }
-}
-
-// It's their best choice, or it's none and no choice is available.
-spec fn is_entitlement(
-  closure: Closure,
-  holders: Holders,
-  employee: Employee,
-  jobs: [read PositionId],
-  chosen: PositionId?,
-) -> Bool {
-  match chosen {
-    some(job) => is_best_choice(closure, holders, employee, jobs, job)
-    none => every job in jobs { not is_available(closure, holders, employee, job) }
-  }
-}
-
-// It's the first reason that applies, anyone whom it names holds the job, and a reserved one is
-// vacant.
-pub spec fn is_reason(
-  closure: Closure,
-  holders: Holders,
-  employee: Employee,
-  job: PositionId,
-  reason: Obstacle,
-) -> Bool {
-  opaque
-
-  terms.is_first_obstacle(closure, employee, job, reason)
-    and if terms.named_holder(reason) is some(holder) { holders.get(job) == holder }
-    and if reason is :reserved { not holders.has(job) }
-}
-
-// How far they get towards the job, numbered as its reason is. They get farthest with a vacancy
-// that isn't reserved.
-pub spec fn stage_reached(
-  closure: Closure,
-  holders: Holders,
-  employee: Employee,
-  job: PositionId,
-) -> Int {
-  if not terms.remains(closure, job) { return 0 }
-  if any needed in closure.positions[job].requires { not employee.qualifications.has(needed) } {
-    return 1
-  }
-
-  if not suits(closure, employee, job) { return 2 }
-  holder = holders.get(job) else return if terms.is_reserved(closure, job) { 6 } else { 7 }
-  if closure.employees.get(holder) is some(colleague) and colleague.is_protected { return 3 }
-  if may_displace(closure, employee, holder) { 5 } else { 4 }
-}
-
-// They get farther towards the job than the other. A tie goes to the more junior holder if the
-// holder matters, to the better pay between vacancies, and otherwise to the first id.
-pub spec fn is_closer(
-  closure: Closure,
-  holders: Holders,
-  employee: Employee,
-  job: PositionId,
-  other: PositionId,
-) -> Bool {
-  stage = stage_reached(closure, holders, employee, job)
-  other_stage = stage_reached(closure, holders, employee, other)
-  if stage != other_stage { return stage > other_stage }
-  if 3 <= stage <= 5 {
-    return terms.goes_before(closure, holders[other], holders[job])
-  }
-
-  if stage >= 6 { terms.is_better_vacancy(closure, job, other) } else { job < other }
-}
-
-// The choice covers the job, and none that's closer.
-pub spec fn is_closest(
-  closure: Closure,
-  holders: Holders,
-  employee: Employee,
-  choice: Choice,
-  job: PositionId,
-) -> Bool {
-  opaque
-
-  terms.covers(closure, choice, job) and every other, _ in closure.positions {
-    if terms.covers(closure, choice, other) {
-      not is_closer(closure, holders, employee, other, job)
-    }
-  }
-}
-
-// These are the closest jobs of their first choices.
-pub spec fn are_closest(
-  closure: Closure,
-  holders: Holders,
-  employee: Employee,
-  jobs: [read PositionId],
-) -> Bool {
-  every rank, job in jobs {
-    employee.choices.get(rank) is some(choice)
-      and is_closest(closure, holders, employee, choice, job)
-  }
-}
-
-// These are their first choices, each with its reason. Only a vacancy that they got comes first,
-// and only an unreserved one comes before a reserved one.
-pub spec fn explains(
-  closure: Closure,
-  holders: Holders,
-  employee: Employee,
-  chosen: PositionId?,
-  passed_over: [PassedOver],
-) -> Bool {
-  every rank, passed in passed_over {
-    employee.choices.get(rank) == terms.choice_for(passed.position, passed.choice)
-      and is_reason(closure, holders, employee, passed.position, passed.reason)
-      and is_closest(
-        closure,
-        holders,
-        employee,
-        terms.choice_for(passed.position, passed.choice),
-        passed.position,
-      )
-      and if passed.reason is :vacancy_first(_) { chosen is some(job) and not holders.has(job) }
-      and if passed.reason is :reserved { chosen is some(job) and tier(closure, holders, job) == 0 }
-  }
 }
 
 // Returns the position that each of their choices comes down to on this turn.

@@ -1,31 +1,131 @@
-// Why a kind can be judged by its closest position alone.
+// What a turn's functions promise, and why it's enough to choose from the shortlist.
 part of choice
 
-// What `prospect` gives.
-spec fn is_prospect(
+// What a checked closure gives each turn.
+pub spec fn is_ready(closure: Closure, holders: Holders, employee: Employee) -> Bool {
+  terms.is_complete(closure, employee) and are_employees(closure, holders)
+}
+
+spec fn are_employees(closure: Closure, holders: Holders) -> Bool {
+  every _, holder in holders { closure.employees.has(holder) }
+}
+
+// There's one job for each of their choices, in order.
+spec fn is_shortlist(closure: Closure, employee: Employee, jobs: [read PositionId]) -> Bool {
+  jobs.size == employee.choices.size and every rank, job in jobs {
+    terms.covers(closure, employee.choices[rank], job) and terms.can_judge(closure, employee, job)
+  }
+}
+
+// The job suits them, and it's either vacant or held by someone whom they may displace.
+pub spec fn is_available(
   closure: Closure,
   holders: Holders,
   employee: Employee,
-  found: Prospect,
+  job: PositionId,
 ) -> Bool {
-  closure.positions.has(found.position)
-    and found.stage() == stage_reached(closure, holders, employee, found.position)
-    and if found.holder() is some(holder) {
-      holders.get(found.position) == holder and closure.employees.has(holder)
+  suits(closure, employee, job)
+    and if holders.get(job) is some(holder) { may_displace(closure, employee, holder) }
+}
+
+// Jobs are given from the lowest tier: unreserved vacancies, then reserved ones, then filled jobs.
+pub spec fn tier(closure: Closure, holders: Holders, job: PositionId) -> Int {
+  if holders.has(job) { 2 } else if terms.is_reserved(closure, job) { 1 } else { 0 }
+}
+
+// No available job among their choices beats this one, which they get through this choice. The
+// lower tier wins, and otherwise rank decides.
+pub spec fn is_best_job(
+  closure: Closure,
+  holders: Holders,
+  employee: Employee,
+  choice: Choice,
+  job: PositionId,
+) -> Bool {
+  terms.covers(closure, choice, job)
+    and is_closest(closure, holders, employee, choice, job)
+    and is_available(closure, holders, employee, job)
+    and employee.choices.find(choice) is some(rank)
+    and every other_rank, other_choice in employee.choices {
+      every other, _ in closure.positions {
+        if terms.covers(closure, other_choice, other)
+            and is_available(closure, holders, employee, other) {
+          (tier(closure, holders, job), rank) <= (tier(closure, holders, other), other_rank)
+        }
+      }
     }
 }
 
-proof fn prospects_compare(
+// No other available job on the shortlist beats this one. The lower tier wins, and
+// otherwise rank decides.
+spec fn is_best_choice(
   closure: Closure,
   holders: Holders,
   employee: Employee,
-  first: Prospect,
-  second: Prospect,
-) {
-  require is_prospect(closure, holders, employee, first),
-    is_prospect(closure, holders, employee, second)
-  claim first.is_closer_than(second, closure)
-    == is_closer(closure, holders, employee, first.position, second.position)
+  jobs: [read PositionId],
+  job: PositionId,
+) -> Bool {
+  is_available(closure, holders, employee, job) and any rank, listed in jobs {
+    listed == job and every other_rank, other in jobs {
+      if is_available(closure, holders, employee, other) {
+        (tier(closure, holders, job), rank) <= (tier(closure, holders, other), other_rank)
+      }
+    }
+  }
+}
+
+// It's their best choice, or it's none and no choice is available.
+spec fn is_entitlement(
+  closure: Closure,
+  holders: Holders,
+  employee: Employee,
+  jobs: [read PositionId],
+  chosen: PositionId?,
+) -> Bool {
+  match chosen {
+    some(job) => is_best_choice(closure, holders, employee, jobs, job)
+    none => every job in jobs { not is_available(closure, holders, employee, job) }
+  }
+}
+
+// It's the first reason that applies, anyone whom it names holds the job, and a reserved one is
+// vacant.
+pub spec fn is_reason(
+  closure: Closure,
+  holders: Holders,
+  employee: Employee,
+  job: PositionId,
+  reason: Obstacle,
+) -> Bool {
+  opaque
+
+  terms.is_first_obstacle(closure, employee, job, reason)
+    and if terms.named_holder(reason) is some(holder) { holders.get(job) == holder }
+    and if reason is :reserved { not holders.has(job) }
+}
+
+// These are their first choices, each with its reason. Only a vacancy that they got comes first,
+// and only an unreserved one comes before a reserved one.
+pub spec fn explains(
+  closure: Closure,
+  holders: Holders,
+  employee: Employee,
+  chosen: PositionId?,
+  passed_over: [PassedOver],
+) -> Bool {
+  every rank, passed in passed_over {
+    employee.choices.get(rank) == terms.choice_for(passed.position, passed.choice)
+      and is_reason(closure, holders, employee, passed.position, passed.reason)
+      and is_closest(
+        closure,
+        holders,
+        employee,
+        terms.choice_for(passed.position, passed.choice),
+        passed.position,
+      )
+      and if passed.reason is :vacancy_first(_) { chosen is some(job) and not holders.has(job) }
+      and if passed.reason is :reserved { chosen is some(job) and tier(closure, holders, job) == 0 }
+  }
 }
 
 // What's best on the shortlist is best among all the jobs that they chose.
@@ -56,18 +156,4 @@ pub proof fn shortlist_is_enough(
       }
     }
   }
-}
-
-// The reasons against two jobs say which is the closer.
-pub proof fn reasons_compare(
-  closure: Closure,
-  holders: Holders,
-  employee: Employee,
-  first: PassedOver,
-  second: PassedOver,
-) {
-  require is_reason(closure, holders, employee, first.position, first.reason)
-  require is_reason(closure, holders, employee, second.position, second.reason)
-  claim terms.came_closer(closure, first, second)
-    == is_closer(closure, holders, employee, first.position, second.position)
 }
