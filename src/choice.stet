@@ -61,11 +61,11 @@ pub fn choose(
   jobs: [read PositionId],
 ) -> PositionId? {
   proved require are_employees(closure, holders) and is_shortlist(closure, employee, jobs)
-  claim is_entitlement(closure, holders, employee, jobs, result)
+  claim is_best_on_shortlist_or_none(closure, holders, employee, jobs, result)
 
   var reserved: PositionId? = none, to_take: PositionId? = none
   spec var reserved_rank = 0, take_rank = 0
-  for rank, choice in jobs {
+  for rank, job in jobs {
     invariant every earlier in 0..rank {
       if is_available(closure, holders, employee, jobs[earlier]) {
         if holders.has(jobs[earlier]) {
@@ -78,28 +78,28 @@ pub fn choose(
       }
     }
 
-    invariant if reserved is some(job) {
+    invariant if reserved is some(vacancy) {
       0 <= reserved_rank < rank
-        and jobs[reserved_rank] == job
-        and is_available(closure, holders, employee, job)
-        and tier(closure, holders, job) == 1
+        and jobs[reserved_rank] == vacancy
+        and is_available(closure, holders, employee, vacancy)
+        and tier(closure, holders, vacancy) == 1
     }
 
-    invariant if to_take is some(job) {
+    invariant if to_take is some(filled) {
       0 <= take_rank < rank
-        and jobs[take_rank] == job
-        and is_available(closure, holders, employee, job)
+        and jobs[take_rank] == filled
+        and is_available(closure, holders, employee, filled)
     }
 
-    if obstacle(closure, holders, employee, choice) is not none { continue }
-    if not holders.has(choice) {
-      if not closure.positions[choice].is_reserved { return choice }
+    if obstacle(closure, holders, employee, job) is not none { continue }
+    if not holders.has(job) {
+      if not closure.positions[job].is_reserved { return job }
       if reserved is none {
-        reserved = choice
+        reserved = job
         spec reserved_rank = rank
       }
     } else if to_take is none {
-      to_take = choice
+      to_take = job
       spec take_rank = rank
     }
   }
@@ -118,7 +118,7 @@ pub fn passed_over(
 ) -> List<PassedOver> {
   proved require are_employees(closure, holders) and is_shortlist(closure, employee, jobs)
   proved require are_closest(closure, holders, employee, jobs)
-  proved require is_entitlement(closure, holders, employee, jobs, chosen)
+  proved require is_best_on_shortlist_or_none(closure, holders, employee, jobs, chosen)
   claim explains(closure, holders, employee, chosen, result)
   claim if chosen is some(job) { jobs.find(job) == result.size } else { jobs.size == result.size }
 
@@ -221,22 +221,18 @@ fn drawback(closure: Closure, holders: Holders, job: PositionId) -> Obstacle? {
   if closure.positions[job].is_reserved { :reserved } else { none }
 }
 
-fn obstacle(
-  closure: Closure,
-  holders: Holders,
-  employee: Employee,
-  choice: PositionId,
-) -> Obstacle? {
-  proved require are_employees(closure, holders) and terms.can_judge(closure, employee, choice)
-  claim (result is none) == is_available(closure, holders, employee, choice)
+// Returns why they can't have the job on this turn, or none if they can.
+fn obstacle(closure: Closure, holders: Holders, employee: Employee, job: PositionId) -> Obstacle? {
+  proved require are_employees(closure, holders) and terms.can_judge(closure, employee, job)
+  claim (result is none) == is_available(closure, holders, employee, job)
   claim if result is some(reason) {
-    is_reason(closure, holders, employee, choice, reason)
+    is_reason(closure, holders, employee, job, reason)
       and reason is not :vacancy_first(_) | :reserved
   }
 
-  if job_obstacle(closure, employee, choice) is some(reason) { return reason }
+  if job_obstacle(closure, employee, job) is some(reason) { return reason }
 
-  holder_id = try holders.get(choice)
+  holder_id = try holders.get(job)
   holder = closure.employees[holder_id]
   if holder.is_protected { return :holder_protected(holder_id) }
   if holder.service_date <= employee.service_date { return :holder_not_junior(holder_id) }
@@ -244,15 +240,15 @@ fn obstacle(
 }
 
 // Returns what rules the job out for this person, whoever holds it.
-fn job_obstacle(closure: Closure, employee: Employee, choice: PositionId) -> Obstacle? {
-  proved require terms.can_judge(closure, employee, choice)
-  claim (result is none) == suits(closure, employee, choice)
+fn job_obstacle(closure: Closure, employee: Employee, job: PositionId) -> Obstacle? {
+  proved require terms.can_judge(closure, employee, job)
+  claim (result is none) == suits(closure, employee, job)
   claim if result is some(reason) {
-    terms.is_first_obstacle(closure, employee, choice, reason)
+    terms.is_first_obstacle(closure, employee, job, reason)
       and reason is :depot_closing | :lacks_qualification(_) | :too_far(_)
   }
 
-  position = closure.positions[choice]
+  position = closure.positions[job]
   if position.depot == closure.closing_depot { return :depot_closing }
   if position.requires.first_where(needed => not employee.qualifications.has(needed))
       is some(missing) {

@@ -23,8 +23,8 @@ fn anns_job(sample: Closure) -> PositionId? {
   choose(sample, sample.check(), sample.employees["ann"], anns_shortlist(sample, Kinds()))
 }
 
-fn anns_obstacle(sample: Closure, choice: PositionId) -> Obstacle? {
-  obstacle(sample, sample.check(), sample.employees["ann"], choice)
+fn anns_obstacle(sample: Closure, job: PositionId) -> Obstacle? {
+  obstacle(sample, sample.check(), sample.employees["ann"], job)
 }
 
 test "the best vacancy comes before a junior's job that's ranked higher" {

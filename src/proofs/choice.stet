@@ -33,9 +33,9 @@ pub spec fn tier(closure: Closure, holders: Holders, job: PositionId) -> Int {
   if holders.has(job) { 2 } else if terms.is_reserved(closure, job) { 1 } else { 0 }
 }
 
-// No available job among their choices beats this one, which they get through this choice. The
-// lower tier wins, and otherwise rank decides.
-pub spec fn is_best_job(
+// They get the job through this choice. No available job that any of their choices covers beats it,
+// even one that isn't on the shortlist. The earlier tier wins, and otherwise rank decides.
+pub spec fn is_best_of_all_choices(
   closure: Closure,
   holders: Holders,
   employee: Employee,
@@ -56,9 +56,9 @@ pub spec fn is_best_job(
     }
 }
 
-// No other available job on the shortlist beats this one. The lower tier wins, and
-// otherwise rank decides.
-spec fn is_best_choice(
+// No other available job on the shortlist beats this one. The earlier tier wins, and otherwise rank
+// decides.
+spec fn is_best_on_shortlist(
   closure: Closure,
   holders: Holders,
   employee: Employee,
@@ -74,8 +74,8 @@ spec fn is_best_choice(
   }
 }
 
-// It's their best choice, or it's none and no choice is available.
-spec fn is_entitlement(
+// It's the best job on the shortlist, or it's none and no job there is available.
+spec fn is_best_on_shortlist_or_none(
   closure: Closure,
   holders: Holders,
   employee: Employee,
@@ -83,7 +83,7 @@ spec fn is_entitlement(
   chosen: PositionId?,
 ) -> Bool {
   match chosen {
-    some(job) => is_best_choice(closure, holders, employee, jobs, job)
+    some(job) => is_best_on_shortlist(closure, holders, employee, jobs, job)
     none => every job in jobs { not is_available(closure, holders, employee, job) }
   }
 }
@@ -137,11 +137,11 @@ pub proof fn shortlist_is_enough(
   chosen: PositionId?,
 ) {
   require jobs.size == employee.choices.size, are_closest(closure, holders, employee, jobs)
-  require is_entitlement(closure, holders, employee, jobs, chosen)
+  require is_best_on_shortlist_or_none(closure, holders, employee, jobs, chosen)
   claim match chosen {
     some(job) => jobs.find(job) is some(rank)
       and employee.choices.find(employee.choices[rank]) == rank
-      and is_best_job(closure, holders, employee, employee.choices[rank], job)
+      and is_best_of_all_choices(closure, holders, employee, employee.choices[rank], job)
     none => every job, _ in closure.positions {
       if terms.chose(closure, employee, job) { not is_available(closure, holders, employee, job) }
     }

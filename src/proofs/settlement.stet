@@ -72,7 +72,13 @@ spec fn is_turn(closure: Closure, holders: Holders, id: EmployeeId, outcome: Out
       and move.from == employee.position
       and (if holder == id { move.displaced_by is none } else { move.displaced_by == holder })
       and move.displaces == holders.get(move.to)
-      and choice.is_best_job(closure, holders, employee, choice_for(move.to, move.choice), move.to)
+      and choice.is_best_of_all_choices(
+        closure,
+        holders,
+        employee,
+        choice_for(move.to, move.choice),
+        move.to,
+      )
       and closure.positions.get(move.from) is some(before)
       and closure.positions.get(move.to) is some(after)
       and move.pay == after.pay
