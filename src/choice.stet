@@ -82,7 +82,7 @@ pub fn choose(
       0 <= reserved_rank < rank
         and jobs[reserved_rank] == vacancy
         and is_available(closure, holders, employee, vacancy)
-        and tier(closure, holders, vacancy) == 1
+        and tier(closure, holders, vacancy) is :reserved_vacancy
     }
 
     invariant if to_take is some(filled) {
@@ -179,7 +179,7 @@ fn prospect(closure: Closure, holders: Holders, employee: Employee, job: Positio
 }
 
 fn Prospect.is_closer_than(self, other: Prospect, closure: Closure) -> Bool {
-  if @stage() != other.stage() { return @stage() > other.stage() }
+  if @tests_passed() != other.tests_passed() { return @tests_passed() > other.tests_passed() }
   if @holder() is some(ours) and other.holder() is some(theirs) {
     return (closure.employees[ours].service_date, ours)
       > (closure.employees[theirs].service_date, theirs)
@@ -194,7 +194,7 @@ fn Prospect.is_closer_than(self, other: Prospect, closure: Closure) -> Bool {
 }
 
 // Returns how many of the tests for a job it passes, in the order that they're made.
-fn Prospect.stage(self) -> Int {
+fn Prospect.tests_passed(self) -> Int {
   match @reason {
     some(:depot_closing) => 0
     some(:lacks_qualification(_)) => 1

@@ -206,6 +206,7 @@ pub spec fn named_holder(reason: Obstacle) -> EmployeeId? {
   }
 }
 
+// The order in which the reasons apply. Only comparisons between these numbers mean anything.
 pub spec fn place_in_order(reason: Obstacle) -> Int {
   match reason {
     :depot_closing => 0

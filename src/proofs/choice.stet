@@ -28,9 +28,16 @@ pub spec fn is_available(
     and if holders.get(job) is some(holder) { may_displace(closure, employee, holder) }
 }
 
-// Jobs are given from the lowest tier: unreserved vacancies, then reserved ones, then filled jobs.
-pub spec fn tier(closure: Closure, holders: Holders, job: PositionId) -> Int {
-  if holders.has(job) { 2 } else if terms.is_reserved(closure, job) { 1 } else { 0 }
+// Jobs are given from the earliest tier that has one.
+pub table Tier       | order: Int {
+  unreserved_vacancy | 1
+  reserved_vacancy   | 2
+  filled_job         | 3
+}
+
+pub spec fn tier(closure: Closure, holders: Holders, job: PositionId) -> Tier {
+  if holders.has(job) { return :filled_job }
+  if terms.is_reserved(closure, job) { :reserved_vacancy } else { :unreserved_vacancy }
 }
 
 // They get the job through this choice. No available job that any of their choices covers beats it,
@@ -50,7 +57,8 @@ pub spec fn is_best_of_all_choices(
       every other, _ in closure.positions {
         if terms.covers(closure, other_choice, other)
             and is_available(closure, holders, employee, other) {
-          (tier(closure, holders, job), rank) <= (tier(closure, holders, other), other_rank)
+          (tier(closure, holders, job).order, rank)
+            <= (tier(closure, holders, other).order, other_rank)
         }
       }
     }
@@ -68,7 +76,8 @@ spec fn is_best_on_shortlist(
   is_available(closure, holders, employee, job) and any rank, listed in jobs {
     listed == job and every other_rank, other in jobs {
       if is_available(closure, holders, employee, other) {
-        (tier(closure, holders, job), rank) <= (tier(closure, holders, other), other_rank)
+        (tier(closure, holders, job).order, rank)
+          <= (tier(closure, holders, other).order, other_rank)
       }
     }
   }
@@ -124,7 +133,9 @@ pub spec fn explains(
         passed.position,
       )
       and if passed.reason is :vacancy_first(_) { chosen is some(job) and not holders.has(job) }
-      and if passed.reason is :reserved { chosen is some(job) and tier(closure, holders, job) == 0 }
+      and if passed.reason is :reserved {
+        chosen is some(job) and tier(closure, holders, job) is :unreserved_vacancy
+      }
   }
 }
 
@@ -152,7 +163,7 @@ pub proof fn shortlist_is_enough(
     every other, _ in closure.positions {
       if terms.covers(closure, choice, other) and is_available(closure, holders, employee, other) {
         is_available(closure, holders, employee, jobs[rank])
-          and tier(closure, holders, jobs[rank]) <= tier(closure, holders, other)
+          and tier(closure, holders, jobs[rank]).order <= tier(closure, holders, other).order
       }
     }
   }

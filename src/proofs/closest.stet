@@ -1,23 +1,41 @@
 // What makes a position the closest of its kind, and why `closest` finds it.
 part of choice
 
-// How far they get towards the job, numbered as its reason is. They get farthest with a vacancy
-// that isn't reserved.
+// How far someone gets towards a job. `Prospect.tests_passed` counts for itself, so that a slip in
+// either count fails a proof.
+pub table Stage       | tests_passed: Int {
+  depot_closing       | 0
+  unqualified         | 1
+  too_far             | 2
+  holder_protected    | 3
+  holder_not_junior   | 4
+  holder_displaceable | 5
+  reserved_vacancy    | 6
+  unreserved_vacancy  | 7
+}
+
 pub spec fn stage_reached(
   closure: Closure,
   holders: Holders,
   employee: Employee,
   job: PositionId,
-) -> Int {
-  if not terms.remains(closure, job) { return 0 }
+) -> Stage {
+  if not terms.remains(closure, job) { return :depot_closing }
   if any needed in closure.positions[job].requires { not employee.qualifications.has(needed) } {
-    return 1
+    return :unqualified
   }
 
-  if not suits(closure, employee, job) { return 2 }
-  holder = holders.get(job) else return if terms.is_reserved(closure, job) { 6 } else { 7 }
-  if closure.employees.get(holder) is some(colleague) and colleague.is_protected { return 3 }
-  if may_displace(closure, employee, holder) { 5 } else { 4 }
+  if not suits(closure, employee, job) { return :too_far }
+  if holders.get(job) is some(holder) {
+    if closure.employees.get(holder) is some(colleague) and colleague.is_protected {
+      return :holder_protected
+    }
+
+    if not may_displace(closure, employee, holder) { return :holder_not_junior }
+    return :holder_displaceable
+  }
+
+  if terms.is_reserved(closure, job) { :reserved_vacancy } else { :unreserved_vacancy }
 }
 
 // They get farther towards the job than the other. A tie goes to the more junior holder if the
@@ -31,12 +49,13 @@ pub spec fn is_closer(
 ) -> Bool {
   stage = stage_reached(closure, holders, employee, job)
   other_stage = stage_reached(closure, holders, employee, other)
-  if stage != other_stage { return stage > other_stage }
-  if 3 <= stage <= 5 {
-    return terms.goes_before(closure, holders[other], holders[job])
+  if stage != other_stage { return stage.tests_passed > other_stage.tests_passed }
+  match stage {
+    :depot_closing | :unqualified | :too_far => job < other
+    :holder_protected | :holder_not_junior | :holder_displaceable =>
+      terms.goes_before(closure, holders[other], holders[job])
+    :reserved_vacancy | :unreserved_vacancy => terms.is_better_vacancy(closure, job, other)
   }
-
-  if stage >= 6 { terms.is_better_vacancy(closure, job, other) } else { job < other }
 }
 
 // The choice covers the job, and none that's closer.
@@ -77,7 +96,8 @@ spec fn is_prospect(
   found: Prospect,
 ) -> Bool {
   closure.positions.has(found.position)
-    and found.stage() == stage_reached(closure, holders, employee, found.position)
+    and found.tests_passed()
+      == stage_reached(closure, holders, employee, found.position).tests_passed
     and if found.holder() is some(holder) {
       holders.get(found.position) == holder and closure.employees.has(holder)
     }
