@@ -1,4 +1,6 @@
-// The facts of a depot's closure, and the check that they make sense together.
+// The facts of a depot's closure. refusals.stet checks that they make sense together.
+part refusals
+
 import json { Json }
 import time
 import ./terms
@@ -62,45 +64,6 @@ pub data Closure {
 
 pub Closure is Json
 
-// Each of these is refused because a guess could cost somebody their job.
-pub type Mistake =
-  | unknown_depot(DepotId)
-  | unknown_position(employee: EmployeeId, position: PositionId)
-  | unknown_kind(employee: EmployeeId, wanted: KindChoice)
-  | two_holders(position: PositionId, first: EmployeeId, second: EmployeeId)
-  | unknown_distance(employee: EmployeeId, from: DepotId, to: DepotId)
-  | kind_spelled_twice(first: Kind, second: Kind)
-  | qualification_spelled_twice(first: Text, second: Text)
-  | blank_depot(DepotId)
-  | blank_position(PositionId)
-  | blank_employee(EmployeeId)
-
-pub Mistake is Shown {
-  fn text(self) -> Text {
-    match self {
-      :unknown_depot(depot) => "the depot {depot} isn't listed"
-      :unknown_position(employee, position) =>
-        "{employee} names the position {position}, which isn't listed"
-      :unknown_kind(employee, wanted) =>
-        "{employee} chooses {wanted.kind} at {wanted.depot}, but there's no such position"
-      :two_holders(position, first, second) => "{first} and {second} both hold {position}"
-      :unknown_distance(employee, from, to) =>
-        "{employee} has a travel limit, but there's no distance from {from} to {to}"
-      :kind_spelled_twice(first, second) =>
-        "the kinds {describe_spellings(Str(first), Str(second))}"
-      :qualification_spelled_twice(first, second) =>
-        "the qualifications {describe_spellings(first, second)}"
-      :blank_depot(id) => "the depot id \"{id}\" is blank"
-      :blank_position(id) => "the position id \"{id}\" is blank"
-      :blank_employee(id) => "the employee id \"{id}\" is blank"
-    }
-  }
-}
-
-fn describe_spellings(first: Str, second: Str) -> Text {
-  "{json.quote(first)} and {json.quote(second)} differ only in capitals or spaces"
-}
-
 // A distance that's only given one way is the same on the way back.
 pub fn Closure.km_between(self, from: DepotId, to: DepotId) -> Km? {
   claim result == terms.distance(self, from, to)
@@ -124,159 +87,4 @@ pub fn Closure.kinds(self) -> Kinds {
   }
 
   kinds
-}
-
-// Fails with the first Mistake that it finds. Otherwise returns who holds each filled position.
-pub fn Closure.check(self) -> Map<PositionId, EmployeeId> fails Mistake {
-  claim succeeds == terms.is_sound(self)
-  claim if succeeds {
-    every id, employee in @employees { result.get(employee.position) == id }
-      and every position, id in result {
-        @employees.has(id) and @employees[id].position == position
-      }
-  }
-
-  @check_ids()
-  @check_spellings()
-  @check_depots()
-
-  kinds = @kinds()
-  var holders = Map<PositionId, EmployeeId>()
-  for id, employee in @employees {
-    invariant every position, holder in holders {
-      @employees.has(holder) and not _rest.has(holder) and @employees[holder].position == position
-    }
-
-    invariant every other, colleague in @employees {
-      _rest.has(other)
-        or (holders.get(colleague.position) == other and terms.is_complete(self, colleague))
-    }
-
-    @check_employee(kinds, id, employee)
-    if holders.get(employee.position) is some(first) {
-      fail Mistake.two_holders(employee.position, first, id)
-    }
-
-    holders[employee.position] = id
-  }
-
-  holders
-}
-
-fn Closure.check_ids(self) {
-  claim succeeds == terms.has_no_blank_id(self)
-
-  for id, _ in @depots {
-    if is_blank(Str(id)) { fail Mistake.blank_depot(id) }
-  }
-
-  for id, _ in @positions {
-    if is_blank(Str(id)) { fail Mistake.blank_position(id) }
-  }
-
-  for id, _ in @employees {
-    if is_blank(Str(id)) { fail Mistake.blank_employee(id) }
-  }
-}
-
-// `Str.is_blank` would also count tabs and other whitespace, which the rule doesn't name.
-fn is_blank(id: Str) -> Bool { id.bytes.all(byte => byte == ' ') }
-
-fn Closure.check_spellings(self) {
-  claim succeeds == terms.spells_names_one_way(self)
-
-  if find_two_spellings(@kind_names()) is some((first, second)) {
-    fail Mistake.kind_spelled_twice(Kind(first), Kind(second))
-  }
-
-  if find_two_spellings(@qualifications()) is some((first, second)) {
-    fail Mistake.qualification_spelled_twice(first, second)
-  }
-}
-
-fn Closure.kind_names(self) -> Set<Text> {
-  claim every name: Text { result.has(name) == terms.is_kind(self, name) }
-
-  var names = Set<Text>()
-  for _, position in @positions {
-    if position.kind is some(kind) { names.add(Str(kind)) }
-  }
-
-  names
-}
-
-// Returns each qualification that's required or held.
-fn Closure.qualifications(self) -> Set<Text> {
-  claim every name: Text { result.has(name) == terms.is_qualification(self, name) }
-
-  var names = Set<Text>()
-  for _, position in @positions { names.extend(position.requires) }
-  for _, employee in @employees { names.extend(employee.qualifications) }
-  names
-}
-
-// Returns two of the names that differ only in capitals, or in spaces at either end.
-fn find_two_spellings(names: Set<Text>) -> (Text, Text)? {
-  claim if result is some((first, second)) {
-    names.has(first) and names.has(second) and terms.are_two_spellings(first, second)
-  } else {
-    every a in names {
-      every b in names { not terms.are_two_spellings(a, b) }
-    }
-  }
-
-  var spellings = Map<Text, Text>()
-  for name in names {
-    invariant every plain, seen in spellings {
-      names.has(seen) and seen.trim_chars(" ").lower_ascii() == plain
-    }
-
-    invariant every other in names {
-      _rest.has(other) or spellings.get(other.trim_chars(" ").lower_ascii()) == other
-    }
-
-    first = spellings.get_or_insert(name.trim_chars(" ").lower_ascii(), name)
-    if first != name { return (first, name) }
-  }
-
-  none
-}
-
-fn Closure.check_depots(self) {
-  claim succeeds == terms.lists_its_depots(self)
-
-  @check_depot(@closing_depot)
-  for _, position in @positions { @check_depot(position.depot) }
-  for _, depot in @depots {
-    for other, _ in depot.km_to { @check_depot(other) }
-  }
-}
-
-fn Closure.check_depot(self, depot: DepotId) {
-  if not @depots.has(depot) { fail Mistake.unknown_depot(depot) }
-}
-
-fn Closure.check_employee(self, kinds: Kinds, id: EmployeeId, employee: Employee) {
-  proved require terms.lists_its_kinds(self, kinds)
-  claim succeeds == terms.is_complete(self, employee)
-
-  held = @positions.get(employee.position) else fail Mistake.unknown_position(id, employee.position)
-  for choice in employee.choices {
-    depot = @depot_of(kinds, id, choice)
-    if depot == @closing_depot { continue }  // Nobody can go there, however near it is.
-    if employee.travel_limit_km is not none and @km_between(held.depot, depot) is none {
-      fail Mistake.unknown_distance(id, held.depot, depot)
-    }
-  }
-}
-
-// Fails if the choice matches no position.
-fn Closure.depot_of(self, kinds: Kinds, id: EmployeeId, choice: Choice) -> read DepotId {
-  match choice {
-    :position(job) => (@positions.get(job) else fail Mistake.unknown_position(id, job)).depot
-    :kind(wanted) => {
-      if not kinds.has(wanted) { fail Mistake.unknown_kind(id, wanted) }
-      wanted.depot
-    }
-  }
 }
