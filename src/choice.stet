@@ -5,11 +5,10 @@
 // that the claims use are in proofs/.
 part proofs/choice, proofs/closest
 
-import ./closure { Choice, Closure, Employee, EmployeeId, KindChoice, Kinds, Km, PositionId }
+import ./closure {
+  Choice, Closure, Employee, EmployeeId, Holders, KindChoice, Km, PositionId, PositionsByKind,
+}
 import ./terms { may_displace, suits }
-
-// Who holds each filled position, at some point in the settlement.
-pub type Holders = Map<PositionId, EmployeeId>
 
 // Why someone can't have a position.
 pub type Obstacle =
@@ -30,12 +29,12 @@ pub data PassedOver {
 // Returns the position that each of their choices comes down to on this turn.
 pub fn shortlist(
   closure: Closure,
-  kinds: Kinds,
+  by_kind: PositionsByKind,
   holders: Holders,
   employee: Employee,
 ) -> List<read PositionId> {
-  from kinds, employee
-  proved require is_ready(closure, holders, employee) and terms.lists_its_kinds(closure, kinds)
+  from by_kind, employee
+  proved require is_ready(closure, holders, employee) and terms.lists_its_kinds(closure, by_kind)
   claim is_shortlist(closure, employee, result) and are_closest(closure, holders, employee, result)
 
   var jobs = List<read PositionId>()
@@ -44,7 +43,7 @@ pub fn shortlist(
 
     jobs.push(match choice {
       :position(job) => job
-      :kind(wanted) => closest(closure, holders, employee, kinds[wanted])
+      :kind(wanted) => closest(closure, holders, employee, by_kind[wanted])
     })
   }
 

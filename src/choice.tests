@@ -15,16 +15,23 @@ fn anns_turn(choices: [Str]) -> Closure {
   )
 }
 
-fn anns_shortlist(sample: Closure, kinds: Kinds) -> List<read PositionId> {
-  shortlist(sample, kinds, sample.check(), sample.employees["ann"])
+fn holders_of(sample: Closure) -> Holders { sample.checked_roster().holders }
+
+fn anns_shortlist(sample: Closure, kinds: PositionsByKind) -> List<read PositionId> {
+  shortlist(sample, kinds, holders_of(sample), sample.employees["ann"])
 }
 
 fn anns_job(sample: Closure) -> PositionId? {
-  choose(sample, sample.check(), sample.employees["ann"], anns_shortlist(sample, Kinds()))
+  choose(
+    sample,
+    holders_of(sample),
+    sample.employees["ann"],
+    anns_shortlist(sample, PositionsByKind()),
+  )
 }
 
 fn anns_obstacle(sample: Closure, job: PositionId) -> Obstacle? {
-  obstacle(sample, sample.check(), sample.employees["ann"], job)
+  obstacle(sample, holders_of(sample), sample.employees["ann"], job)
 }
 
 test "the best vacancy comes before a junior's job that's ranked higher" {
@@ -72,9 +79,9 @@ test "a job exactly at the travel limit is within it" {
 fn anns_reasons(sample: Closure) -> List<PassedOver> {
   passed_over(
     sample,
-    sample.check(),
+    holders_of(sample),
     sample.employees["ann"],
-    anns_shortlist(sample, Kinds()),
+    anns_shortlist(sample, PositionsByKind()),
     anns_job(sample),
   )
 }
@@ -142,8 +149,8 @@ test "a repeated choice is explained each time, until the one that's given" {
 fn anns_closest(sample: Closure, jobs: [Str]) -> PositionId {
   ids = jobs.map(job => PositionId(job))
   ann = sample.employees["ann"]
-  found = closest(sample, sample.check(), ann, ids)
-  expect closest(sample, sample.check(), ann, ids.reversed()) == found
+  found = closest(sample, holders_of(sample), ann, ids)
+  expect closest(sample, holders_of(sample), ann, ids.reversed()) == found
   found
 }
 

@@ -30,9 +30,6 @@ pub data Position {
 // Stands for every position of one kind at one depot.
 pub data KindAtDepot { depot: DepotId, kind: Kind }
 
-// The positions that each kind has at each depot.
-pub type Kinds = Map<KindAtDepot, List<PositionId>>
-
 // Behind a pointer, a kind doesn't make every choice by id, and every reason for one, twice the
 // size.
 pub type KindChoice = Frozen<KindAtDepot>
@@ -64,6 +61,15 @@ pub data Closure {
 
 pub Closure is Json
 
+// Who holds each filled position, at some point in the settlement.
+pub type Holders = Map<PositionId, EmployeeId>
+
+// The positions that each kind has at each depot.
+pub type PositionsByKind = Map<KindAtDepot, List<PositionId>>
+
+// The two lookups that the turns use. The checks need them too, so `checked_roster` builds them.
+pub data Roster { holders: Holders, by_kind: PositionsByKind }
+
 // A distance that's only given one way is the same on the way back.
 pub fn Closure.km_between(self, from: DepotId, to: DepotId) -> Km? {
   claim result == terms.distance(self, from, to)
@@ -77,10 +83,11 @@ fn Closure.km_one_way(self, from: DepotId, to: DepotId) -> Km? {
   depot.km_to.get(to)
 }
 
-pub fn Closure.kinds(self) -> Kinds {
+// Groups the positions that have a kind.
+pub fn Closure.kinds(self) -> PositionsByKind {
   claim terms.lists_its_kinds(self, result)
 
-  var kinds = Kinds()
+  var kinds = PositionsByKind()
   for id, position in @positions {
     kind = position.kind else continue
     kinds.get_or_insert(KindAtDepot { depot: position.depot, kind }, []).push(id)

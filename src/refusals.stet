@@ -41,21 +41,27 @@ fn describe_spellings(first: Str, second: Str) -> Text {
 }
 
 // Fails with the first Mistake that it finds. Otherwise returns who holds each filled position.
-pub fn Closure.check(self) -> Map<PositionId, EmployeeId> fails Mistake {
+// This is for the library's callers, and `settle` uses `checked_roster`.
+pub fn Closure.check(self) -> Holders fails Mistake {
+  claim succeeds == terms.is_sound(self)
+  claim if succeeds { terms.lists_its_holders(self, result) }
+
+  @checked_roster().holders
+}
+
+// Builds the roster, or fails with the first Mistake that it finds.
+internal fn Closure.checked_roster(self) -> Roster fails Mistake {
   claim succeeds == terms.is_sound(self)
   claim if succeeds {
-    every id, employee in @employees { result.get(employee.position) == id }
-      and every position, id in result {
-        @employees.has(id) and @employees[id].position == position
-      }
+    terms.lists_its_holders(self, result.holders) and terms.lists_its_kinds(self, result.by_kind)
   }
 
   @check_ids()
   @check_spellings()
   @check_depots()
 
-  kinds = @kinds()
-  var holders = Map<PositionId, EmployeeId>()
+  by_kind = @kinds()
+  var holders = Holders()
   for id, employee in @employees {
     invariant every position, holder in holders {
       @employees.has(holder) and not _rest.has(holder) and @employees[holder].position == position
@@ -66,7 +72,7 @@ pub fn Closure.check(self) -> Map<PositionId, EmployeeId> fails Mistake {
         or (holders.get(colleague.position) == other and terms.is_complete(self, colleague))
     }
 
-    @check_employee(kinds, id, employee)
+    @check_employee(by_kind, id, employee)
     if holders.get(employee.position) is some(first) {
       fail Mistake.two_holders(employee.position, first, id)
     }
@@ -74,7 +80,7 @@ pub fn Closure.check(self) -> Map<PositionId, EmployeeId> fails Mistake {
     holders[employee.position] = id
   }
 
-  holders
+  Roster { holders, by_kind }
 }
 
 fn Closure.check_ids(self) {
@@ -170,13 +176,13 @@ fn Closure.check_depot(self, depot: DepotId) {
   if not @depots.has(depot) { fail Mistake.unknown_depot(depot) }
 }
 
-fn Closure.check_employee(self, kinds: Kinds, id: EmployeeId, employee: Employee) {
-  proved require terms.lists_its_kinds(self, kinds)
+fn Closure.check_employee(self, by_kind: PositionsByKind, id: EmployeeId, employee: Employee) {
+  proved require terms.lists_its_kinds(self, by_kind)
   claim succeeds == terms.is_complete(self, employee)
 
   held = @positions.get(employee.position) else fail Mistake.unknown_position(id, employee.position)
   for choice in employee.choices {
-    depot = @depot_of(kinds, id, choice)
+    depot = @depot_of(by_kind, id, choice)
     if depot == @closing_depot { continue }  // Nobody can go there, however near it is.
     if employee.travel_limit_km is not none and @km_between(held.depot, depot) is none {
       fail Mistake.unknown_distance(id, held.depot, depot)
@@ -185,11 +191,16 @@ fn Closure.check_employee(self, kinds: Kinds, id: EmployeeId, employee: Employee
 }
 
 // Fails if the choice matches no position.
-fn Closure.depot_of(self, kinds: Kinds, id: EmployeeId, choice: Choice) -> read DepotId {
+fn Closure.depot_of(
+  self,
+  by_kind: PositionsByKind,
+  id: EmployeeId,
+  choice: Choice,
+) -> read DepotId {
   match choice {
     :position(job) => (@positions.get(job) else fail Mistake.unknown_position(id, job)).depot
     :kind(wanted) => {
-      if not kinds.has(wanted) { fail Mistake.unknown_kind(id, wanted) }
+      if not by_kind.has(wanted) { fail Mistake.unknown_kind(id, wanted) }
       wanted.depot
     }
   }

@@ -2,8 +2,8 @@
 part proofs/settlement, proofs/turns, proofs/chains
 
 import json { Json }
-import ./choice { Holders, PassedOver }
-import ./closure { Closure, EmployeeId, KindChoice, Kinds, Pay, PositionId }
+import ./choice { PassedOver }
+import ./closure { Closure, EmployeeId, Holders, KindChoice, Pay, PositionId, PositionsByKind }
 import ./guarantees { Outcomes, found_no_vacancy, holds, is_fair_loss, no_junior_took_vacancy }
 import ./links
 import ./terms { choice_for, chose, goes_before, may_displace, remains, suits }
@@ -164,8 +164,8 @@ pub fn settle(closure: Closure) -> Settlement {
     guarantees.reserved_moves_are_marked(closure, result.outcomes)
   }
 
-  var holders = closure.check(), outcomes = Outcomes()
-  kinds = closure.kinds()
+  roster = closure.checked_roster()
+  var holders = take roster.holders, outcomes = Outcomes()
   order = by_seniority(closure)
   for turn, id in order {
     invariant every at, other in order { outcomes.has(other) == (at < turn) }
@@ -179,7 +179,7 @@ pub fn settle(closure: Closure) -> Settlement {
     invariant guarantees.everyone_gets_their_best_choice(closure, outcomes)
     invariant guarantees.reasons_are_right(closure, outcomes)
 
-    outcome = take_turn(closure, kinds, holders, id)
+    outcome = take_turn(closure, roster.by_kind, holders, id)
     proof turn_met_obstacles(closure, holders, id, outcome)  // This keeps the search short.
     proof turn_gives_best_left(closure, holders, outcomes, id, outcome)
     proof turn_is_explained(closure, holders, outcomes, id, outcome)
@@ -209,11 +209,16 @@ fn by_seniority(closure: Closure) -> List<EmployeeId> {
   closure.employees.keys().sorted_by(id => (closure.employees[id].service_date, id))
 }
 
-fn take_turn(closure: Closure, kinds: Kinds, holders: Holders, id: EmployeeId) -> Outcome {
+fn take_turn(
+  closure: Closure,
+  by_kind: PositionsByKind,
+  holders: Holders,
+  id: EmployeeId,
+) -> Outcome {
   proved require closure.employees.has(id)
     and choice.is_ready(closure, holders, closure.employees[id])
   proved require holders.has(closure.employees[id].position)
-  proved require terms.lists_its_kinds(closure, kinds)
+  proved require terms.lists_its_kinds(closure, by_kind)
   claim is_turn(closure, holders, id, result)
   claim explains_turn(closure, holders, id, result)
 
@@ -224,7 +229,7 @@ fn take_turn(closure: Closure, kinds: Kinds, holders: Holders, id: EmployeeId) -
     return :stays(Stay { position: from })
   }
 
-  jobs = choice.shortlist(closure, kinds, holders, employee)
+  jobs = choice.shortlist(closure, by_kind, holders, employee)
   chosen = choice.choose(closure, holders, employee, jobs)
   passed_over = choice.passed_over(closure, holders, employee, jobs, chosen)
   proof choice.shortlist_is_enough(closure, holders, employee, jobs, chosen)

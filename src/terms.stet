@@ -2,7 +2,8 @@
 // code that it's used to judge.
 import ./choice { Obstacle, PassedOver }
 import ./closure {
-  Choice, Closure, DepotId, Employee, EmployeeId, KindAtDepot, KindChoice, Kinds, PositionId,
+  Choice, Closure, DepotId, Employee, EmployeeId, Holders, KindAtDepot, KindChoice, PositionId,
+  PositionsByKind,
 }
 
 pub spec fn distance(closure: Closure, from: DepotId, to: DepotId) -> Int? {
@@ -35,14 +36,22 @@ pub spec fn choice_for(job: PositionId, kind: KindChoice?) -> Choice {
   if kind is some(wanted) { :kind(wanted) } else { :position(job) }
 }
 
+// Each employee is listed as the holder of the position that they begin in, and nobody else is.
+pub spec fn lists_its_holders(closure: Closure, holders: Holders) -> Bool {
+  every id, employee in closure.employees { holders.get(employee.position) == id }
+    and every position, id in holders {
+      closure.employees.has(id) and closure.employees[id].position == position
+    }
+}
+
 // Each kind that exists at a depot is listed with all of its positions, and nothing else is.
-pub spec fn lists_its_kinds(closure: Closure, kinds: Kinds) -> Bool {
-  every wanted, jobs in kinds {
+pub spec fn lists_its_kinds(closure: Closure, by_kind: PositionsByKind) -> Bool {
+  every wanted, jobs in by_kind {
     jobs.size > 0 and every job in jobs { is_of_kind(closure, job, wanted) }
   }
     and every job, position in closure.positions {
       if position.kind is some(kind) {
-        kinds.get(KindAtDepot { depot: position.depot, kind }) is some(jobs) and jobs.has(job)
+        by_kind.get(KindAtDepot { depot: position.depot, kind }) is some(jobs) and jobs.has(job)
       }
     }
 }
