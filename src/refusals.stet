@@ -105,16 +105,17 @@ fn is_blank(id: Str) -> Bool { id.bytes.all(byte => byte == ' ') }
 fn Closure.check_spellings(self) {
   claim succeeds == terms.spells_names_one_way(self)
 
-  if find_two_spellings(@kind_names()) is some((first, second)) {
+  if find_two_spellings(@kind_spellings()) is some((first, second)) {
     fail Mistake.kind_spelled_twice(Kind(first), Kind(second))
   }
 
-  if find_two_spellings(@qualifications()) is some((first, second)) {
+  if find_two_spellings(@qualification_spellings()) is some((first, second)) {
     fail Mistake.qualification_spelled_twice(first, second)
   }
 }
 
-fn Closure.kind_names(self) -> Set<Text> {
+// Returns each kind that a position has, as it's written.
+fn Closure.kind_spellings(self) -> Set<Text> {
   claim every name: Text { result.has(name) == terms.is_kind(self, name) }
 
   var names = Set<Text>()
@@ -125,8 +126,8 @@ fn Closure.kind_names(self) -> Set<Text> {
   names
 }
 
-// Returns each qualification that's required or held.
-fn Closure.qualifications(self) -> Set<Text> {
+// Returns each qualification that's required or held, as it's written.
+fn Closure.qualification_spellings(self) -> Set<Text> {
   claim every name: Text { result.has(name) == terms.is_qualification(self, name) }
 
   var names = Set<Text>()
@@ -135,7 +136,7 @@ fn Closure.qualifications(self) -> Set<Text> {
   names
 }
 
-// Returns two of the names that differ only in capitals, or in spaces at either end.
+// Returns two of the names that have the same plain spelling.
 fn find_two_spellings(names: Set<Text>) -> (Text, Text)? {
   claim if result is some((first, second)) {
     names.has(first) and names.has(second) and terms.are_two_spellings(first, second)
@@ -147,20 +148,21 @@ fn find_two_spellings(names: Set<Text>) -> (Text, Text)? {
 
   var spellings = Map<Text, Text>()
   for name in names {
-    invariant every plain, seen in spellings {
-      names.has(seen) and seen.trim_chars(" ").lower_ascii() == plain
-    }
+    invariant every plain, seen in spellings { names.has(seen) and plain_spelling(seen) == plain }
 
     invariant every other in names {
-      _rest.has(other) or spellings.get(other.trim_chars(" ").lower_ascii()) == other
+      _rest.has(other) or spellings.get(plain_spelling(other)) == other
     }
 
-    first = spellings.get_or_insert(name.trim_chars(" ").lower_ascii(), name)
+    first = spellings.get_or_insert(plain_spelling(name), name)
     if first != name { return (first, name) }
   }
 
   none
 }
+
+// Returns the name without capitals (A to Z), and without spaces at either end.
+fn plain_spelling(name: Str) -> Text { name.trim_chars(" ").lower_ascii() }
 
 fn Closure.check_depots(self) {
   claim succeeds == terms.lists_its_depots(self)
