@@ -9,14 +9,13 @@ import ./src/report
 import ./src/settlement
 import ./src/terms
 
-pub type KindAtDepot = closure.KindAtDepot
-
 // What goes in.
 pub type Closure = closure.Closure
 pub type Depot = closure.Depot
 pub type Position = closure.Position
 pub type Employee = closure.Employee
 pub type Choice = closure.Choice
+pub type KindAtDepot = closure.KindAtDepot
 pub type KindChoice = closure.KindChoice
 pub type DepotId = closure.DepotId
 pub type PositionId = closure.PositionId

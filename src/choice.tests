@@ -17,17 +17,15 @@ fn anns_turn(choices: [Str]) -> Closure {
 
 fn holders_of(sample: Closure) -> Holders { sample.checked_roster().holders }
 
-fn anns_shortlist(sample: Closure, kinds: PositionsByKind) -> List<read PositionId> {
-  shortlist(sample, kinds, holders_of(sample), sample.employees["ann"])
+// Ann chooses only by id in these tests.
+const no_kinds = PositionsByKind()
+
+fn anns_shortlist(sample: Closure) -> List<read PositionId> {
+  shortlist(sample, no_kinds, holders_of(sample), sample.employees["ann"])
 }
 
 fn anns_job(sample: Closure) -> PositionId? {
-  choose(
-    sample,
-    holders_of(sample),
-    sample.employees["ann"],
-    anns_shortlist(sample, PositionsByKind()),
-  )
+  choose(sample, holders_of(sample), sample.employees["ann"], anns_shortlist(sample))
 }
 
 fn anns_obstacle(sample: Closure, job: PositionId) -> Obstacle? {
@@ -81,7 +79,7 @@ fn anns_reasons(sample: Closure) -> List<PassedOver> {
     sample,
     holders_of(sample),
     sample.employees["ann"],
-    anns_shortlist(sample, PositionsByKind()),
+    anns_shortlist(sample),
     anns_job(sample),
   )
 }

@@ -122,6 +122,23 @@ pub spec fn vacancies_come_first(closure: Closure, outcomes: Outcomes) -> Bool {
   }
 }
 
+pub spec fn found_no_vacancy(outcome: Outcome) -> Bool {
+  outcome is :no_job(_) or (outcome is :moves(move) and move.displaces is not none)
+}
+
+pub spec fn no_junior_took_vacancy(
+  closure: Closure,
+  outcomes: Outcomes,
+  employee: Employee,
+  job: PositionId,
+) -> Bool {
+  every id, colleague in closure.employees {
+    if outcomes.get(id) is some(:moves(move)) and move.to == job and move.displaces is none {
+      colleague.service_date <= employee.service_date
+    }
+  }
+}
+
 // Nobody is displaced through a kind while a more junior, unprotected colleague keeps a job of that
 // kind, at that depot, which suited the claimant.
 pub spec fn no_junior_is_spared(closure: Closure, outcomes: Outcomes) -> Bool {
@@ -161,23 +178,6 @@ pub spec fn reserved_vacancies_come_last(closure: Closure, outcomes: Outcomes) -
 pub spec fn reserved_moves_are_marked(closure: Closure, outcomes: Outcomes) -> Bool {
   every _, outcome in outcomes {
     if outcome is :moves(move) { move.was_reserved == was_reserved(closure, move.to) }
-  }
-}
-
-pub spec fn found_no_vacancy(outcome: Outcome) -> Bool {
-  outcome is :no_job(_) or (outcome is :moves(move) and move.displaces is not none)
-}
-
-pub spec fn no_junior_took_vacancy(
-  closure: Closure,
-  outcomes: Outcomes,
-  employee: Employee,
-  job: PositionId,
-) -> Bool {
-  every id, colleague in closure.employees {
-    if outcomes.get(id) is some(:moves(move)) and move.to == job and move.displaces is none {
-      colleague.service_date <= employee.service_date
-    }
   }
 }
 

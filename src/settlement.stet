@@ -1,4 +1,4 @@
-// Settles everyone's claim. This is the library's entry point.
+// Settles everyone's claim, one turn at a time, and follows the chains through the outcomes.
 part proofs/settlement, proofs/turns, proofs/chains
 
 import json { Json }
