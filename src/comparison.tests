@@ -2,11 +2,9 @@
 import json { Json }
 import random
 import ./closure { Closure, EmployeeId, PositionId }
-import ./model { is_reserved_vacancy, model, model_jobs, seniors_first }
+import ./model { Model, is_reserved_vacancy, model, model_jobs, seniors_first }
 import ./model_reports
-import ./random_closures {
-  closure_with_reservations, either_closure, random_closure, random_closure_with_kinds,
-}
+import ./random_closures { Shape, random_closure }
 import ./report
 import ./settlement { Outcome, settle }
 
@@ -26,7 +24,7 @@ fn expect_same_reports(sample: Closure) {
   expect printed.chains == expected.chains(sample)
 }
 
-fn expect_same_as_model(sample: Closure) {
+fn expect_same_outcomes(sample: Closure) {
   expected = model(sample)
   settled = settle(sample)
   expect settled.outcomes.keys().sorted() == sample.employees.keys().sorted()
@@ -59,67 +57,76 @@ fn expect_same_as_model(sample: Closure) {
   for chain in settled.chains() { expect chain == expected.chain_behind(chain[chain.size - 1]) }
 }
 
-test "it agrees with the model" (seed: u64) {
-  expect_same_as_model(either_closure(seed, each(false, true)))
+test "the outcomes are the model's, for any seed" (seed: u64) {
+  expect_same_outcomes(random_closure(each(Shape.all), seed))
 }
 
-test "it agrees with the model on fixed closures, many of which have long chains" {
-  var long_chains = 0
-  for seed in 0..3000 {
-    sample = random_closure(u64(seed))
-    expect_same_as_model(sample)
-    displaced_by = model(sample).displaced_by
-    long_chains += displaced_by.count((_, displacer) => displaced_by.has(displacer))
+test "the reports are the model's, for any seed" (seed: u64) {
+  set_time_limit(120s)  // Without this, a thorough run stops short of its last seeds.
+  expect_same_reports(random_closure(each(Shape.all), seed))
+}
+
+// The fixed closures of a shape are those whose seeds count up from 0. These tables say how many of
+// them each comparison covers.
+table outcome_seeds(shape: Shape) -> Int {
+  :plain                           => 3000
+  :kinds                           => 2000
+  :reserved or :kinds_and_reserved => 4000
+}
+
+table report_seeds(shape: Shape) -> Int {
+  :plain or :kinds                 => 500
+  :reserved or :kinds_and_reserved => 300
+}
+
+test "the outcomes are the model's on the fixed closures" {
+  shape = each(Shape.all)
+  for seed in 0..outcome_seeds(shape) { expect_same_outcomes(random_closure(shape, u64(seed))) }
+}
+
+test "the reports are the model's on the fixed closures" {
+  shape = each(Shape.all)
+  for seed in 0..report_seeds(shape) { expect_same_reports(random_closure(shape, u64(seed))) }
+}
+
+// How many people met each hard case.
+data HardCases {
+  in_long_chain: Int = 0,  // Whoever displaced them had been displaced too.
+  displaced_through_kind: Int = 0,
+  passed_over_reserved: Int = 0,
+  given_reserved: Int = 0,
+}
+
+// Counts over the fixed closures whose outcomes are compared.
+fn count_hard_cases(shape: Shape) -> HardCases {
+  var cases = HardCases {}
+  for seed in 0..outcome_seeds(shape) {
+    sample = random_closure(shape, u64(seed))
+    Model { jobs, displaced_by, passed_over, won_through } = model(sample)
+    cases.in_long_chain += displaced_by.count((_, senior) => displaced_by.has(senior))
+    cases.displaced_through_kind += displaced_by.count((_, senior) => won_through.has(senior))
+    cases.passed_over_reserved += passed_over.count(
+      (_, all) => all.any(one => one.reason is :reserved)
+    )
+    cases.given_reserved += jobs.count((_, job) => is_reserved_vacancy(sample, job))
   }
 
-  expect long_chains > 100
+  cases
 }
 
-test "it agrees with the model on fixed closures, many of which displace through a kind" {
-  var displacements = 0
-  for seed in 0..2000 {
-    sample = random_closure_with_kinds(u64(seed))
-    expect_same_as_model(sample)
-    expected = model(sample)
-    displacements += expected.displaced_by.count((_, senior) => expected.won_through.has(senior))
+test "the fixed closures of each shape reach its hard cases" {
+  shape = each(Shape.all)
+  cases = count_hard_cases(shape)
+  match shape {
+    :plain => expect cases.in_long_chain > 100
+    :kinds => expect cases.displaced_through_kind > 500
+    :reserved | :kinds_and_reserved =>
+      expect cases.passed_over_reserved > 100 and cases.given_reserved > 100
   }
-
-  expect displacements > 500
-}
-
-test "each report is the model's, in full" (seed: u64) {
-  expect_same_reports(either_closure(seed, each(false, true)))
-}
-
-test "each report is the model's on fixed closures" {
-  has_kinds = each(false, true)
-  for seed in 0..500 { expect_same_reports(either_closure(u64(seed), has_kinds)) }
-}
-
-test "outcomes and reports are the model's when vacancies are reserved" (seed: u64) {
-  sample = closure_with_reservations(seed, each(false, true))
-  expect_same_as_model(sample)
-  expect_same_reports(sample)
-}
-
-test "it agrees with the model on fixed closures, many of which pass over or give a reserved vacancy" {
-  has_kinds = each(false, true)
-  var passed_over = 0, given = 0
-  for seed in 0..4000 {
-    sample = closure_with_reservations(u64(seed), has_kinds)
-    expect_same_as_model(sample)
-    if seed < 300 { expect_same_reports(sample) }
-
-    expected = model(sample)
-    passed_over += expected.passed_over.count((_, all) => all.any(one => one.reason is :reserved))
-    given += expected.jobs.count((_, job) => is_reserved_vacancy(sample, job))
-  }
-
-  expect passed_over > 100 and given > 100
 }
 
 test "marking every filled position as reserved changes no outcome" (seed: u64) {
-  sample = either_closure(seed, each(false, true))
+  sample = random_closure(each(Shape.plain, Shape.kinds), seed)
   var marked = copy sample
   for _, employee in sample.employees { marked.positions[employee.position].is_reserved = true }
   expect settle(marked).outcomes == settle(sample).outcomes
@@ -144,10 +151,10 @@ fn without_idle_choices(sample: Closure) -> Closure {
 }
 
 test "a choice that can't count changes no job and causes no refusal, whatever distances are missing" {
-  has_kinds = each(false, true)
+  shape = each(Shape.plain, Shape.kinds)
   var settled = 0, refused = 0
   for seed in 0..2000 {
-    var sample = either_closure(u64(seed), has_kinds), rng = random.new(u64(seed))
+    var sample = random_closure(shape, u64(seed)), rng = random.new(u64(seed))
     for _, edit depot in sample.depots { depot.km_to.retain((_, _) => rng.below(2) == 0) }
 
     jobs = jobs_unless_refused(sample)

@@ -3,9 +3,24 @@ import random
 import ./closure { Closure, EmployeeId, Kind, KindAtDepot, PositionId }
 import ./samples { job, three_depots, worker }
 
-// A small, crowded closure, with few enough values that ties and clashes are common.
-pub fn random_closure(seed: u64, max_size: Int = 14) -> Closure {
-  var rng = random.new(seed), sample = three_depots()
+pub table Shape      | max_size: Int | has_kinds: Bool | has_reservations: Bool {
+  plain              | 14            | false           | false
+  kinds              | 24            | true            | false
+  reserved           | 14            | false           | true
+  kinds_and_reserved | 24            | true            | true
+}
+
+// Returns the same closure whenever it's given the same shape and seed.
+pub fn random_closure(shape: Shape, seed: u64) -> Closure {
+  var sample = crowded_closure(shape.max_size, random.new(seed))
+  if shape.has_kinds { add_kinds(edit sample, random.new(~seed)) }
+  if shape.has_reservations { add_reservations(edit sample, random.new(seed +% 1)) }
+  sample
+}
+
+// Returns a small closure, with few enough values that ties and clashes are common.
+fn crowded_closure(max_size: Int, take rng: random.Rng) -> Closure {
+  var sample = three_depots()
   depots = ["south", "north", "east"]
   skills: List<List<Text>> = [[], [], ["van"], ["forklift"], ["van", "forklift"]]
   cents = [0, 1, 100, 2550, 5100, 7650]
@@ -30,9 +45,8 @@ pub fn random_closure(seed: u64, max_size: Int = 14) -> Closure {
   sample
 }
 
-// The same, but most positions have one of two kinds, and about half the choices are of kinds.
-pub fn random_closure_with_kinds(seed: u64) -> Closure {
-  var sample = random_closure(seed, max_size: 24), rng = random.new(~seed)
+// Gives most positions one of two kinds, and turns about half of the choices into choices of kinds.
+fn add_kinds(edit sample: Closure, take rng: random.Rng) {
   for _, edit position in sample.positions {
     if rng.below(8) > 0 {
       position.kind = Kind(["driver", "driver", "picker"][rng.below(3)])
@@ -48,18 +62,10 @@ pub fn random_closure_with_kinds(seed: u64) -> Closure {
       }
     }
   }
-
-  sample
 }
 
-pub fn either_closure(seed: u64, has_kinds: Bool) -> Closure {
-  if has_kinds { random_closure_with_kinds(seed) } else { random_closure(seed) }
-}
-
-// The same, but with more vacancies, and about half of all the positions are marked as reserved.
-pub fn closure_with_reservations(seed: u64, has_kinds: Bool) -> Closure {
-  var sample = either_closure(seed, has_kinds), rng = random.new(seed +% 1)
+// Makes more vacancies, and marks about half of all the positions as reserved.
+fn add_reservations(edit sample: Closure, take rng: random.Rng) {
   sample.employees.retain((_, _) => rng.below(4) > 0)
   for _, edit position in sample.positions { position.is_reserved = rng.below(2) == 0 }
-  sample
 }
