@@ -1,17 +1,63 @@
 # Jobs After a Depot Closes
 
-A library, with a small command, that settles employees' claims to the remaining jobs when a depot closes.
+When a depot closes, the staff agreement lets senior employees take the jobs of junior ones elsewhere. This program works out who ends up in which job, what they're paid, and why. It's a library, with a small command that drives it.
 
-People who lose their job choose in order of seniority. A job is suitable if they chose it, are qualified for it and can travel to it. Each takes their highest-ranked suitable vacancy, and a reserved one only if no other suits them. If there's none, they take their highest-ranked suitable job from a junior who isn't protected, and that junior chooses in their own turn. The result gives every move, the protected pay, the chain behind each outcome, and why each higher choice was passed over. A choice is one position, or a kind of job at a depot. NOTES.md has the rules in full.
+## A first run
+
+The input is called a *closure*. It lists the depots, the positions, and the employees with the jobs that each would accept. This one is in examples/small.json:
+
+```json
+{
+  "closing_depot": "south",
+  "depots": { "south": {}, "north": {} },
+  "positions": {
+    "south-driver": { "depot": "south", "pay": 700 },
+    "north-lead": { "depot": "north", "pay": 750 },
+    "north-driver": { "depot": "north", "pay": 650 },
+    "north-picker": { "depot": "north", "pay": 520 }
+  },
+  "employees": {
+    "ann": { "position": "south-driver", "service_date": "2004-03-01", "choices": ["north-lead", "north-driver"] },
+    "bob": { "position": "north-driver", "service_date": "2011-06-13", "choices": ["north-picker"] },
+    "cho": { "position": "north-lead", "service_date": "1999-09-22", "choices": [] }
+  }
+}
+```
+
+From this folder, build the command and run it on that file:
+
+```sh
+stet build
+tmp/main examples/small.json
+```
+
+It prints this report:
+
+```text
+Moving: 2. Without a job: 0. Staying: 1.
+
+Chain 1
+  ann loses south-driver as the depot closes.
+    Can't have north-lead: cho holds it and isn't junior.
+    Takes north-driver from bob, at 650.00 plus protected pay of 50.00.
+  bob loses north-driver to ann.
+    Takes the vacancy north-picker, at 520.00 plus protected pay of 130.00.
+
+Staying
+  cho keeps north-lead.
+```
+
+## How jobs are given
+
+People who lose their job choose in order of seniority, whether they lost it to the closure or to a colleague. A job suits them if they chose it, are qualified for it and can travel to it. Each takes their highest-ranked suitable vacancy, and a reserved one only if no other suits them. If there's none, they take their highest-ranked suitable job from a junior who isn't protected, and that junior chooses in their own turn. A run of such displacements is a *chain*. Anyone who moves to a lower-paid job gets the difference as *protected pay*.
+
+NOTES.md lists the rules that must always hold, and the finer points that this page leaves out.
 
 ## The command
 
-    stet build                                    # writes tmp/main
-    tmp/main examples/south.json                  # prints examples/south.txt
-    tmp/main examples/south.json --json           # the same, for other programs
-    tmp/main examples/south.json --explain bob    # only the chain behind one outcome
+The command reads the file that it's given, or standard input if there's none. It has two options, which can't be used together.
 
-The last one prints:
+`--explain` prints only the chain behind one employee's outcome. For example, `tmp/main examples/south.json --explain bob` prints:
 
       ann loses south-lead as the depot closes.
         Can't have north-lead: dev holds it and is protected.
@@ -21,36 +67,40 @@ The last one prints:
         Can't have east-loader: it needs the qualification forklift.
         Takes north-picker from eva, at 520.00 plus protected pay of 135.50.
 
-With no file, it reads standard input. It exits with 0 once it has settled, even if someone has no job, 1 for a mistake in the input, 2 for a wrong option or a file that can't be read, and 3 if output was lost. If the reader of a pipe goes away, it exits with 141.
+`--json` prints the whole settlement for other programs. It has `outcomes`, keyed by employee, and `chains`, in which each person displaced the next. An `outcome` is `stays`, `moves` or `no_job`, with the fields of `Stay`, `Move` or `NoJob` in src/settlement.stet. A field that's none is left out.
 
-The input is one JSON object, like examples/south.json. It has the id of the `closing_depot`, and three objects that are keyed by id:
+| Exit code | Meaning |
+|-|-|
+| 0 | The closure was settled, even if someone has no job. |
+| 1 | The input has a mistake, or `--explain` names someone who isn't listed. |
+| 2 | An option is wrong, or the file can't be read. |
+| 3 | Some of the output was lost. |
+| 141 | The reader of a pipe went away. |
+
+## The input
+
+A closure is one JSON object. It has the id of the `closing_depot`, and three objects that are keyed by id. examples/south.json is a larger one, with distances, qualifications and a protected employee.
 
 | In | Field | Meaning | If left out |
 |-|-|-|-|
-| `depots` | `km_to` | Whole kilometers to other depots. One direction will do for both | none given |
-| `positions` | `depot` | Where the job is. It's for one person, and is vacant if nobody holds it | required |
-| | `pay` | With up to two decimals, in the same currency and period for all | required |
-| | `requires` | Qualifications, all of which are needed | none |
-| | `kind` | Such as `"driver"`. Positions of one kind may differ in pay and requirements | none |
-| | `is_reserved` | While it's vacant, it's given only to someone whom no unreserved vacancy suits | `false` |
-| `employees` | `position` | The job that they hold now | required |
-| | `service_date` | As `2004-03-01`. The earlier date is the more senior | required |
-| | `choices` | What they'd accept, best first. Each is a position's id, or a `depot` and a `kind` | required |
-| | `qualifications` | What they have | none |
-| | `travel_limit_km` | The farthest that they'll go from their present depot | no limit |
-| | `is_protected` | Nobody may displace them | `false` |
+| `depots` | `km_to` | It gives the whole kilometers to other depots. One direction will do for both. | none given |
+| `positions` | `depot` | The job is at this depot. It's for one person, and is vacant if nobody holds it. | required |
+| | `pay` | It has up to two decimals, and the same currency and period for all jobs. | required |
+| | `requires` | Someone needs all of these qualifications to move to the job. | none |
+| | `kind` | It's a name such as `"driver"`. Positions of one kind may differ in pay and requirements. | none |
+| | `is_reserved` | While it's vacant, it's given only to someone whom no unreserved vacancy suits. | `false` |
+| `employees` | `position` | They hold this job now. | required |
+| | `service_date` | It's written as `2004-03-01`. The earlier date is the more senior. | required |
+| | `choices` | They'd accept these, best first. Each is a position's id, or a `depot` and a `kind`. | required |
+| | `qualifications` | They have these qualifications. | none |
+| | `travel_limit_km` | They'll go no farther than this from their present depot. | no limit |
+| | `is_protected` | If it's true, nobody may displace them. | `false` |
 
 **The holder of every listed position has to be in `employees` too, even if they stay.** Otherwise their job counts as a vacancy, and can be given away whatever their seniority or protection. The program can't tell that someone was left out, so it gives no warning, and they don't appear in the report.
 
-It refuses an unknown field, a repeated id, a blank id (empty or only spaces), a pay with more than two digits after its point and no exponent (even `"1.200"`), a depot or position that isn't listed, a chosen kind that matches no position, a position with two holders, and a missing distance from someone with a travel limit to one of their choices, unless that's at the closing depot.
-
-It also refuses two positions' kinds, or two qualifications, that differ only in capitals (A to Z), spaces at either end, or both, such as `"driver"` and `"Driver "`. That applies across all depots and staff, even where it can't change the result, and a qualification counts whether it's required or held. A kind is never compared with a qualification, and ids are compared exactly. **It can't recognize any other slip in a name.** A vacancy typed as `drivr` has a kind of its own, and can stay open while someone who chose `driver` goes without a job. Only the ordinary space counts as a space, and a tab or a no-break space doesn't. So `van` with one of those at its end is a different qualification, and an id that's only a tab isn't blank.
-
-`--json` prints `outcomes`, keyed by employee, and `chains`, in which each person displaced the next. An `outcome` is `stays`, `moves` or `no_job`, with the fields of `Stay`, `Move` or `NoJob` in src/settlement.stet. A field that's none is left out.
-
 ### Choosing a kind of job
 
-A choice of a kind accepts every position of that kind at that depot, all at one rank. Kinds mix freely with ids, as in examples/kinds.json:
+A choice is one position, or a kind of job at a depot. A choice of a kind accepts every position of that kind at that depot, all at one rank. Kinds mix freely with ids, as in examples/kinds.json:
 
     "n3": { "depot": "north", "pay": 650, "kind": "driver" }
     …
@@ -84,6 +134,22 @@ In `--json`, the `reason` is `"reserved"`. Someone who isn't qualified for the v
 
 That `Move` has `was_reserved` set. In `--json`, it ends with `"was_reserved": true`, which is left out of every other move.
 
+### What's refused
+
+The program settles nothing if the input has one of these mistakes, even where it can't change the result. It names the first one that it finds.
+
+- A field is unknown, a required one is missing, or a value isn't of the right form.
+- An id is repeated.
+- An id is blank, which means that it's empty or only spaces.
+- A pay has more than two digits after its point and no exponent. Even `"1.200"` is refused.
+- A depot or a position is named but isn't listed. Ids are compared exactly, so `N1` isn't `n1`.
+- A position has two holders.
+- A chosen kind matches no position at its depot, even if that's the closing depot or the person keeps their job. The match is exact, so `Driver` matches nothing if the positions all say `driver`.
+- Someone has a travel limit, and there's no distance from their depot to one of their choices. A choice at the closing depot needs none.
+- Two positions' kinds, or two qualifications, differ only in capitals (A to Z), spaces at either end, or both, such as `"driver"` and `"Driver "`. That applies across all depots and staff, and a qualification counts whether it's required or held. A kind is never compared with a qualification.
+
+**The program can't recognize any other slip in a name.** A vacancy typed as `drivr` has a kind of its own, and can stay open while someone who chose `driver` goes without a job. Only the ordinary space counts as a space, and a tab or a no-break space doesn't. So `van` with one of those at its end is a different qualification, and an id that's only a tab isn't blank.
+
 ## The library
 
 Add it to a project with `stet add DIR grocer/depot_jobs`, where DIR is this folder. depot_jobs.stet has all that it offers.
@@ -107,9 +173,13 @@ fn main() {
 
 ## What's proved, and what's tested
 
+Who gets which job, their pay, the reasons and the chains are proved. Reading the input and printing the reports are only tested. `stet prove` checks the proofs, and `stet test --scripts` runs the tests.
+
+### Proved
+
 These are proved of `settle`, for every closure. A job *suits* someone if they chose it, by its id or by its kind and depot, are qualified for it and can travel to it, and it isn't at the closing depot. They *may displace* a colleague who isn't protected and has a later service date. The claims are worded in src/guarantees.stet and src/terms.stet.
 
-The result:
+The result keeps these rules:
 
 - `settle` always ends without a panic, given enough memory.
 - It refuses a closure exactly when it has a blank id, a depot or position that isn't listed, a chosen kind that matches no position, a position with two holders, or, as described above, a missing distance or two spellings of a kind or qualification.
@@ -118,18 +188,18 @@ The result:
 - Every move is to a job that suits the person.
 - For someone who moves, pay plus protected pay is exactly the higher of their old and new positions' pay.
 
-Who gets which job:
+These say who gets which job:
 
 - Turns go by service date, and between equal dates by id. The outcomes are listed in that order.
 - Whoever loses their job gets the best suitable one that earlier turns have left. Unreserved vacancies come first, then reserved ones, then jobs whose holders they may displace. Within each of those groups, their own ranking decides.
-- Within a kind, the best vacancy is the best paid, and between equals the first by id. The best job to take from a colleague is the most junior holder's, and between equal dates that of the holder whose id sorts last.
+- Within a kind, the best vacancy is the best paid, and between equals the first by id. A reserved one is picked in the same way. The best job to take from a colleague is the most junior holder's, and between equal dates that of the holder whose id sorts last.
 - If someone has no job, every job that suits them ends up with a holder whom they may not displace. So none of those stays vacant, even if it's reserved.
 - If someone displaces a colleague, no vacancy that would have suited them, reserved or not, stays open or goes to a junior.
 - Nobody is given a reserved vacancy while an unreserved one suits them on their turn. A reserved vacancy can still be filled, even by the junior of someone who had to pass it over.
 - A move has `was_reserved` set exactly when it's to a reserved position that nobody held at the start.
 - Nobody is displaced through a kind while a more junior, unprotected colleague keeps a job of that kind at that depot which suited the person who displaced them.
 
-The reasons:
+These cover the reasons that are given:
 
 - Each choice that a person ranked above the one that they got is listed in order, with a reason. If they're left without a job, all of their choices are.
 - The reason was true on their turn, as was any qualification, distance or holder that it names. If several reasons applied, it's the first in NOTES.md's order. If they lack several qualifications, it names the first that the position lists.
@@ -142,8 +212,14 @@ These are proved of `chains` and `chain_behind`, for every settlement. The claim
 - `chain_behind` answers for every employee, and for nobody else. Its chain runs from someone whom nobody displaced to that employee, and each person in it displaced the next.
 - `chains` has one chain for each person at the closing depot, in order of seniority, and each goes on until someone displaces nobody. Everyone who lost their job appears exactly once, and nobody else does.
 
-The proofs cover the work from a `Closure` to a `Settlement` and its chains, and not reading or printing. They rely on Stet's standard library, such as its maps and sorting, not all of which is proved. They show that the code follows the rules in NOTES.md, and not that those rules match the staff agreement.
+The proofs cover the work from a `Closure` to a `Settlement` and its chains, and not reading or printing. They rely on Stet's standard library, such as its maps and sorting, not all of which is proved. They show that the code follows the rules above, and not that those rules match the staff agreement.
 
-Checked at run time: no pay, distance or travel limit is negative, and every date is real.
+### Checked as it runs
 
-Only tested: reading the JSON (which is what refuses an unknown field, a repeated id or a pay's third decimal), which mistake a refusal names, the text and JSON reports, `--explain`, and the command with its exit codes. The tests compare jobs, pay, reasons and chains with a separate, slow model on thousands of generated closures, with and without kinds and reserved vacancies, and the reports on hundreds. They also run the built program on a chain of 100,000 people and on 10,000 who each choose ten kinds of 100 positions, with and without reservations, and the example above in a project of its own.
+The program checks that no pay, distance or travel limit is negative, and that every date is real.
+
+### Only tested
+
+Reading the JSON is only tested, and that's what refuses an unknown field, a repeated id or a pay's third decimal. No proof says which mistake a refusal names. The text and JSON reports, `--explain`, and the command with its exit codes are only tested too.
+
+The tests compare jobs, pay, reasons and chains with a separate, slow model on thousands of generated closures, with and without kinds and reserved vacancies, and the reports on hundreds. They also run the built program on a chain of 100,000 people, and on 10,000 who each choose ten kinds of 100 positions, with and without reservations. They check the first run on this page, and run the library's example in a project of its own.
